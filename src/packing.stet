@@ -1,0 +1,91 @@
+// Decides which carton each fruit goes in. A fruit that has been given a carton keeps it for good.
+import ./sizes { Grams, SizeClass, class_of }
+
+pub type FruitId = Size
+pub type Lane = u8
+
+pub data Fruit { id: FruitId, grams: Grams }
+
+// Names a carton: the lane that it stands in, and which of that lane's cartons it is.
+pub data Label { lane: Lane, number: Size }
+
+pub Label is Shown {
+  fn text(self) -> Text { "{@lane}-{@number}" }
+}
+
+// The fruit assigned to one carton. The first of them sets its size class.
+pub type Carton { pub readonly fruit: List<Fruit> = [] }
+  // No carton mixes size classes, or exceeds its count.
+  claim every each in @fruit { class_of(each.grams) == class_of(@fruit[0].grams) }
+  claim every each in @fruit { @fruit.size <= class_of(each.grams).count }
+  // No fruit takes two places in a carton.
+  claim every j in 0..@fruit.size {
+    every i in 0..j { @fruit[i].id != @fruit[j].id }
+  }
+
+pub fn Carton.class(self) -> SizeClass? { @fruit.first().map(first => class_of(first.grams)) }
+
+pub fn Carton.is_full(self) -> Bool { @class() is some(class) and @fruit.size == class.count }
+
+fn Carton.wants(self, class: SizeClass) -> Bool { @class() == class and not @is_full() }
+
+pub type Packing {
+  pub readonly cartons: Map<Label, Carton> = Map(),
+  pub readonly assigned: Map<FruitId, Label> = Map(),
+  // The cartons that are still in their lanes, in the order that they arrived.
+  pub readonly open: List<Label> = [],
+}
+  claim every label in @open { @cartons.has(label) }
+  claim every label, carton in @cartons {
+    every fruit in carton.fruit { @assigned.get(fruit.id) == label }
+  }
+
+// No fruit is assigned to two cartons.
+pub proof fn no_fruit_is_in_two_cartons(packing: Packing, a: Label, b: Label) {
+  require a != b, packing.cartons.has(a), packing.cartons.has(b)
+
+  claim every one in packing.cartons[a].fruit {
+    every other in packing.cartons[b].fruit { one.id != other.id }
+  }
+}
+
+// Takes note of an empty carton. A label that has been seen before is a repeat, and is ignored.
+pub fn Packing.add_carton(edit self, label: Label) {
+  if @cartons.has(label) { return }
+  @cartons[label] = Carton {}
+  @open.push(label)
+}
+
+pub fn Packing.close(edit self, label: Label) { @open.retain(other => other != label) }
+
+// A carton that has been started comes first, and then the empty one that has waited longest.
+fn Packing.carton_for(self, class: SizeClass) -> Label? {
+  @open.first_where(label => @cartons[label].wants(class))
+    else @open.first_where(label => @cartons[label].fruit.is_empty())
+}
+
+// Gives a new fruit a place, or returns none if no open carton can take it.
+pub fn Packing.assign(edit self, fruit: Fruit) -> Label? {
+  require not @assigned.has(fruit.id)
+
+  // A fruit is only turned away if each open carton is full or has another size.
+  claim (result is none) == every label in old @open {
+    (old @cartons)[label].fruit.any(other => {
+      class_of(other.grams) != class_of(fruit.grams)
+        or (old @cartons)[label].fruit.size == class_of(other.grams).count
+    })
+  }
+
+  claim if result is some(label) {
+    @open.has(label) and @cartons[label].fruit == (old @cartons)[label].fruit + [fruit]
+  }
+
+  claim every other: Label {
+    result == other or @cartons.get(other) == (old @cartons).get(other)
+  }
+
+  label = try @carton_for(class_of(fruit.grams))
+  @cartons[label].fruit.push(fruit)
+  @assigned[fruit.id] = label
+  label
+}
