@@ -40,6 +40,8 @@ pub type Packing {
     every fruit in carton.fruit { @assigned.get(fruit.id) == label }
   }
 
+pub fn Packing.new() -> Packing { Packing {} }
+
 // No fruit is assigned to two cartons.
 pub proof fn no_fruit_is_in_two_cartons(packing: Packing, a: Label, b: Label) {
   require a != b, packing.cartons.has(a), packing.cartons.has(b)
