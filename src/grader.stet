@@ -9,7 +9,7 @@ pub type Choice =
   | landed(FruitId)
   | carton_ready(Label)
   | carton_idle(Label)
-  | took_over(Position)
+  | took_over(node: Size, position: Position)
 
 // When to tip a fruit, and the index of the choice that this rests on.
 pub data Drop { position: Int, choice: Size }
@@ -19,7 +19,7 @@ pub data Drop { position: Int, choice: Size }
 pub data Rider { carton: Label, drop: Drop? }
 
 // What a successor found on the belt.
-pub data Takeover { position: Position, riders: Size, past_gate: Size }
+pub data Takeover { node: Size, position: Position, riders: Size, past_gate: Size }
 
 pub type Grader {
   pub readonly packing: Packing = Packing(),
@@ -49,7 +49,7 @@ pub fn Grader.apply(edit self, choice: Choice) {
     :landed(id) => @land(id)
     :carton_ready(label) => @packing.add_carton(label)
     :carton_idle(label) => if @is_waiting(label) { @packing.close(label) }
-    :took_over(position) => @take_over(position)
+    :took_over(node, position) => @take_over(node, position)
   }
 
   @applied += 1
@@ -82,7 +82,7 @@ fn Grader.land(edit self, id: FruitId) {
 
 // A successor can't tell whether a fruit that has passed its gate was tipped, so the fruit keeps
 // its place. Either its lane reports it, or it comes around to the scale again.
-fn Grader.take_over(edit self, position: Position) {
+fn Grader.take_over(edit self, node: Size, position: Position) {
   claim every _, rider in @riders {
     if rider.drop is some(drop) { drop.position > position }
   }
@@ -92,5 +92,5 @@ fn Grader.take_over(edit self, position: Position) {
   }
 
   past_gate = @riders.count((_, rider) => rider.drop is none)
-  @takeovers.push(Takeover { position, riders: @riders.size, past_gate })
+  @takeovers.push(Takeover { node, position, riders: @riders.size, past_gate })
 }

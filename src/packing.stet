@@ -60,6 +60,10 @@ pub fn Packing.add_carton(edit self, label: Label) {
 
 pub fn Packing.close(edit self, label: Label) { @open.retain(other => other != label) }
 
+pub fn Packing.is_closed(self, label: Label) -> Bool {
+  @cartons.has(label) and not @open.has(label)
+}
+
 // A carton that has been started comes first, and then the empty one that has waited longest.
 fn Packing.carton_for(self, class: SizeClass) -> Label? {
   @open.first_where(label => @cartons[label].wants(class))

@@ -107,7 +107,7 @@ test "an earlier leader's choice is only committed along with a new one" {
   replicate(edit nodes, 0, [1, 2])
   expect nodes.all(node => node.log.size == 1 and node.committed == 0)
 
-  nodes[0].propose(:took_over(0))
+  nodes[0].propose(:took_over(0, 0))
   replicate(edit nodes, 0, [1])
   expect nodes[0].committed == 2
 }

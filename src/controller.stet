@@ -1,0 +1,148 @@
+// The rules that each node follows. The leader turns readings and timers into choices, every node
+// replays those that are committed, and the leader drives the machine from the replayed state
+// alone.
+import random
+import ./belt { Position }
+import ./grader { Choice, Grader }
+import ./packing { FruitId, Label }
+import ./replica { Message, NodeId, Replica }
+import ./signals { Command, Gate, Reading }
+
+const heartbeat = 100ms
+const min_election_timeout = 400ms
+const election_spread_ms_per_node = 100
+const idle_timeout = 15s
+
+// A gate's command is sent at each of this many cups before it's due, in case some are lost.
+const gate_notice = 4
+
+// Times are read from the node's own clock, and are never compared with another node's.
+pub type Controller {
+  pub readonly replica: Replica,
+  pub readonly grader: Grader = Grader(),
+  rng: random.Rng,
+  now: Duration,
+  position: Position = 0,
+  election_at: Duration = 0s,
+  send_at: Duration = 0s,
+  idle_at: Map<Label, Duration> = Map(),
+}
+
+// Starts a node from what's on its disk, and rebuilds the rest by replaying the log.
+pub fn Controller.boot(take replica: Replica, take rng: random.Rng, now: Duration) -> Controller {
+  replica.restart()
+  var controller = Controller { replica, rng, now }
+  controller.put_off_election()
+  controller.catch_up()
+  controller
+}
+
+// Runs the timers, and returns the messages that are due.
+pub fn Controller.tick(edit self, now: Duration) -> List<Message> {
+  @now = now
+  if @replica.is_leader() {
+    @put_off_election()
+    @run_idle_timers()
+  } else if now >= @election_at {
+    @stand()
+  }
+
+  if now < @send_at { return [] }
+  @send_at = now + heartbeat
+  var messages = List<Message>()
+  for peer in 0..@replica.nodes {
+    if @replica.message_for(peer) is some(message) { messages.push(message) }
+  }
+
+  messages
+}
+
+// Handles another node's message, and returns the reply.
+pub fn Controller.receive(edit self, message: Message) -> Message? {
+  was_leader = @replica.is_leader()
+  reply = @replica.receive(message)
+  if reply is not none { @put_off_election() }
+  if @replica.is_leader() and not was_leader { @take_over() }
+  @catch_up()
+  reply
+}
+
+// Handles a sensor's reading, and returns the commands for the machine.
+pub fn Controller.sense(edit self, reading: Reading) -> List<Command> {
+  if reading is :belt_at(position) { @position = max(@position, position) }
+  if not @replica.is_leader() { return [] }
+  match reading {
+    :belt_at(_) => return @gates_due()
+    :weighed(weighing) => @choose(:weighed(weighing))
+    :lane(carton, landed) => {
+      if @grader.packing.is_closed(carton) { return [:eject(carton)] }
+      @log_lane_news(carton, landed)
+    }
+  }
+
+  []
+}
+
+fn Controller.gates_due(self) -> List<Command> {
+  var commands = List<Command>()
+  for _, rider in @grader.riders {
+    drop = rider.drop else continue
+    if @position < drop.position <= @position + gate_notice {
+      gate = Gate { lane: rider.carton.lane, position: drop.position, choice: drop.choice }
+      commands.push(:fire(gate))
+    }
+  }
+
+  commands
+}
+
+// A lane repeats its reading, so a successor learns of whatever landed while nobody was leading.
+fn Controller.log_lane_news(edit self, carton: Label, landed: [FruitId]) {
+  if not @grader.packing.cartons.has(carton) { @choose(:carton_ready(carton)) }
+  for id in landed {
+    if @grader.riders.has(id) { @choose(:landed(id)) }
+  }
+}
+
+fn Controller.run_idle_timers(edit self) {
+  expired = @idle_at.filter_map((carton, due) => if due <= @now { carton } else { none })
+  for carton in expired {
+    @idle_at[carton] = @now + idle_timeout
+    @choose(:carton_idle(carton))
+  }
+}
+
+fn Controller.put_off_election(edit self) {
+  spread = @rng.below(election_spread_ms_per_node * @replica.nodes)
+  @election_at = @now + min_election_timeout + Duration.from_ms(spread)
+}
+
+fn Controller.stand(edit self) {
+  @replica.stand()
+  @put_off_election()
+  @send_at = @now
+  if @replica.is_leader() { @take_over() }
+}
+
+// This choice also commits whatever earlier leaders left unfinished in this node's log.
+fn Controller.take_over(edit self) { @choose(:took_over(@replica.id, @position)) }
+
+fn Controller.choose(edit self, choice: Choice) {
+  @replica.propose(choice)
+  @send_at = @now
+  @catch_up()  // A lone node is its own majority.
+}
+
+fn Controller.catch_up(edit self) {
+  while @grader.applied < @replica.committed {
+    choice = @replica.log[@grader.applied].choice
+
+    // Followers keep these timers too, so that they're already running after a takeover.
+    if choice is :landed(id) and @grader.riders.get(id) is some(rider) {
+      @idle_at[rider.carton] = @now + idle_timeout
+    }
+
+    @grader.apply(choice)
+    @idle_at.retain((carton, _) => @grader.packing.open.has(carton))
+  }
+}

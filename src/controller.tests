@@ -1,0 +1,86 @@
+import ./belt { Weighing }
+import ./packing { Fruit }
+
+// The gate of lane 1 is 13 cups from the scale.
+const carton = Label { lane: 1, number: 1 }
+
+// Longer than any election timeout.
+const timeout = 1s
+
+fn weighed(id: FruitId, position: Position) -> Reading {
+  :weighed(Weighing { fruit: Fruit { id, grams: 320 }, position })
+}
+
+fn fire(position: Int, choice: Size) -> Command { :fire(Gate { lane: 1, position, choice }) }
+
+// Moves one node's clock on, and lets it talk to one peer. The third node hears nothing.
+fn talk(edit nodes: List<Controller>, from: NodeId, to: NodeId, after: Duration = heartbeat) {
+  for message in nodes[from].tick(nodes[from].now + after) {
+    if message.to == to and nodes[to].receive(message) is some(reply) {
+      _ = nodes[from].receive(reply)
+    }
+  }
+}
+
+// Node 0 leads, knows of one empty carton, and has weighed a fruit that it has told nobody about.
+fn cluster_with_fruit() -> List<Controller> {
+  var nodes = List.filled_by(3, id => Controller.boot(Replica(id, 3), random.new(id), 0s))
+  talk(edit nodes, 0, 1, timeout)
+  expect nodes[0].sense(:lane(carton, [])) == []
+  talk(edit nodes, 0, 1)
+  expect nodes[0].sense(weighed(1, 100)) == []
+  nodes
+}
+
+test "a gate waits until a majority has stored its choice, and only the leader fires it" {
+  var nodes = cluster_with_fruit()
+  expect nodes[0].sense(:belt_at(110)) == []
+  talk(edit nodes, 0, 1)
+  expect nodes[0].sense(:belt_at(111)) == [fire(113, 2)]
+  talk(edit nodes, 0, 1)
+  expect nodes[1].grader == nodes[0].grader
+  expect nodes[1].sense(:belt_at(111)) == []
+  expect nodes[0].sense(:belt_at(113)) == []
+}
+
+test "a successor fires the gate that the old leader chose" {
+  var nodes = cluster_with_fruit()
+  talk(edit nodes, 0, 1)
+  talk(edit nodes, 1, 2, timeout)
+  for _ in 0..2 { talk(edit nodes, 1, 2) }
+  expect nodes[1].sense(:belt_at(111)) == [fire(113, 2)]
+}
+
+test "a successor that's too late for a gate fires it on the next lap" {
+  var nodes = cluster_with_fruit()
+  talk(edit nodes, 0, 1)
+  _ = nodes[1].sense(:belt_at(120))
+  talk(edit nodes, 1, 2, timeout)
+  for _ in 0..2 { talk(edit nodes, 1, 2) }
+  expect nodes[1].grader.takeovers.last()?.past_gate == 1
+
+  _ = nodes[1].sense(weighed(1, 143))
+  talk(edit nodes, 1, 2)
+  expect nodes[1].sense(:belt_at(155)) == [fire(156, 4)]
+}
+
+test "a restarted node rebuilds its state from its own disk" {
+  var nodes = cluster_with_fruit()
+  talk(edit nodes, 0, 1)
+  restarted = Controller.boot(nodes[0].replica, random.new(0), 5s)
+  expect restarted.grader == nodes[0].grader and restarted.grader.riders.has(1)
+  expect not restarted.replica.is_leader()
+}
+
+test "an idle carton is ejected once a majority has stored the timer's choice" {
+  var nodes = cluster_with_fruit()
+  talk(edit nodes, 0, 1)
+  _ = nodes[0].sense(:lane(carton, [1]))
+  talk(edit nodes, 0, 1)
+  talk(edit nodes, 0, 1, 14s)
+  expect nodes[0].sense(:lane(carton, [1])) == []
+  _ = nodes[0].tick(nodes[0].now + 1s)
+  expect nodes[0].sense(:lane(carton, [1])) == []
+  talk(edit nodes, 0, 1)
+  expect nodes[0].sense(:lane(carton, [1])) == [:eject(carton)]
+}
