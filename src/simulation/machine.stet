@@ -1,0 +1,117 @@
+// The grading machine. It knows nothing of sizes, counts or leaders, and does what any controller
+// tells it, so a wrong command ends up as a wrong carton.
+import random
+import ../belt { Position, Weighing, cup_count, distance_to_gate }
+import ../packing { Fruit, Label, Lane }
+import ../signals { Command, Gate, Reading }
+import ../sizes { Grams }
+
+const percent_of_cups_fed = 70
+const cups_to_change_carton = 20
+const cups_between_lane_readings = 10
+
+// A real carton, and the fruit that has dropped into it.
+pub data PackedCarton { label: Label, fruit: List<Fruit> = [] }
+
+// A lane has no carton until the belt reaches `ready_at`.
+data Chute { carton: PackedCarton, ready_at: Position }
+
+pub type Machine {
+  pub readonly position: Position = 0,
+  // How many fruit have left the hopper. They're numbered from 1.
+  pub readonly fed: Size = 0,
+  pub readonly shipped: List<PackedCarton> = [],
+  // Fruit that was tipped into a lane with no carton.
+  pub readonly spilled: List<Fruit> = [],
+  // How many times a fruit has passed every gate and come back to the scale.
+  pub readonly laps: Size = 0,
+  crop: List<Grams>,
+  cups: List<Fruit?>,
+  chutes: List<Chute>,
+  armed: List<Gate> = [],
+  rng: random.Rng,
+}
+
+pub fn Machine.new(take crop: List<Grams>, lanes: Lane, take rng: random.Rng) -> Machine {
+  var chutes = List<Chute>()
+  for lane in 1..=lanes {
+    chutes.push(Chute { carton: PackedCarton { label: Label { lane, number: 1 } }, ready_at: 0 })
+  }
+
+  Machine { crop, cups: List.filled(cup_count(lanes), none), chutes, rng }
+}
+
+// The cartons that have fruit in them and are still in their lanes.
+pub fn Machine.unshipped(self) -> List<PackedCarton> {
+  @chutes.map(chute => chute.carton).filter(carton => not carton.fruit.is_empty())
+}
+
+pub fn Machine.on_belt(self) -> Size { @cups.count(cup => cup is not none) }
+
+pub fn Machine.is_finished(self) -> Bool {
+  @fed == @crop.size and @on_belt() == 0 and @unshipped().is_empty()
+}
+
+pub fn Machine.obey(edit self, command: Command) {
+  match command {
+    :fire(gate) => if gate.position > @position { @armed.push(gate) }
+    :eject(label) => {
+      edit chute = @chutes[label.lane - 1]
+      if chute.carton.label != label { return }
+      next = PackedCarton { label: Label { ..label, number: label.number + 1 } }
+      @shipped.push(replace(edit chute.carton, next))
+      chute.ready_at = @position + cups_to_change_carton
+    }
+  }
+}
+
+// Moves the belt on by one cup, and returns what the sensors say.
+pub fn Machine.advance(edit self) -> List<Reading> {
+  @position += 1
+  var readings: List<Reading> = [:belt_at(@position)]
+  if @load_scale() is some(fruit) {
+    readings.push(:weighed(Weighing { fruit, position: @position }))
+  }
+
+  fired = @fire_gates()
+  for chute in @chutes {
+    waited = @position - chute.ready_at
+    if waited >= 0
+        and (waited % cups_between_lane_readings == 0 or fired.has(chute.carton.label.lane)) {
+      readings.push(:lane(chute.carton.label, chute.carton.fruit.map(fruit => fruit.id)))
+    }
+  }
+
+  readings
+}
+
+fn Machine.cup_at(self, distance_from_scale: Size) -> Size {
+  (@position - distance_from_scale).floor_mod(@cups.size)
+}
+
+// Returns the fruit that's on the scale, after the hopper has had its chance at an empty cup.
+fn Machine.load_scale(edit self) -> Fruit? {
+  cup = @cup_at(0)
+  if @cups[cup] is not none {
+    @laps += 1
+  } else if @fed < @crop.size and @rng.below(100) < percent_of_cups_fed {
+    @cups[cup] = Fruit { id: @fed + 1, grams: @crop[@fed] }
+    @fed += 1
+  }
+
+  @cups[cup]
+}
+
+// Tips whatever is over each gate that's due, and returns those gates' lanes.
+fn Machine.fire_gates(edit self) -> List<Lane> {
+  lanes = @armed.filter(gate => gate.position == @position).map(gate => gate.lane)
+  @armed.retain(gate => gate.position > @position)
+  for lane in lanes {
+    cup = @cup_at(distance_to_gate(lane))
+    fruit = @cups[cup].take() else continue
+    edit chute = @chutes[lane - 1]
+    if chute.ready_at <= @position { chute.carton.fruit.push(fruit) } else { @spilled.push(fruit) }
+  }
+
+  lanes
+}
