@@ -7,6 +7,7 @@ import ../signals { Command, Gate, Reading }
 import ../sizes { Grams }
 
 const percent_of_cups_fed = 70
+const cups_before_feeding = 20  // This gives the controllers time to elect a leader.
 const cups_to_change_carton = 20
 const cups_between_lane_readings = 10
 
@@ -89,12 +90,14 @@ fn Machine.cup_at(self, distance_from_scale: Size) -> Size {
   (@position - distance_from_scale).floor_mod(@cups.size)
 }
 
+fn Machine.is_feeding(self) -> Bool { @position >= cups_before_feeding and @fed < @crop.size }
+
 // Returns the fruit that's on the scale, after the hopper has had its chance at an empty cup.
 fn Machine.load_scale(edit self) -> Fruit? {
   cup = @cup_at(0)
   if @cups[cup] is not none {
     @laps += 1
-  } else if @fed < @crop.size and @rng.below(100) < percent_of_cups_fed {
+  } else if @is_feeding() and @rng.below(100) < percent_of_cups_fed {
     @cups[cup] = Fruit { id: @fed + 1, grams: @crop[@fed] }
     @fed += 1
   }

@@ -1,4 +1,5 @@
 // Runs a machine and its controllers over a simulated network. The same plan gives the same shift.
+import cli
 import random
 import ../belt { time_per_cup }
 import ../controller { Controller }
@@ -18,8 +19,10 @@ pub data Plan {
   seed: u64 = 1,      // picks the crop, and the timing of everything
 }
 
-pub type Lanes = Lane where it >= 1
-pub type Nodes = u8 where it >= 1
+pub Plan is cli.Cli
+
+pub type Lanes = Int where 1 <= it <= 255
+pub type Nodes = Int where 1 <= it <= 255
 
 const time_per_step = 10ms
 
@@ -41,7 +44,7 @@ pub fn Shift.new(plan: Plan) -> Shift {
   crop = List.filled_by(plan.fruit, _ => Grams(130 + rng.below(111) + rng.below(111)))
   Shift {
     plan,
-    machine: Machine(crop, plan.lanes, random.new(rng.next())),
+    machine: Machine(crop, Lane(plan.lanes), random.new(rng.next())),
     network: Network(plan.loss, random.new(rng.next())),
     nodes: List.filled_by(plan.nodes, id => {
       Controller.boot(Replica(id, plan.nodes), random.new(rng.next()), 0s)
