@@ -1,23 +1,35 @@
 // Describes a shift. The cartons are the machine's real ones, and not a controller's idea of them.
 import ./simulation/machine { PackedCarton }
-import ./simulation/shift { Shift }
+import ./simulation/shift { Event, Shift }
 import ./sizes { class_of }
 
 pub fn describe(shift: Shift) -> Text {
-  machine = shift.machine
-  var text = ""
-  for carton in machine.shipped { text.add(describe_carton(carton)) }
-  for carton in machine.unshipped() { text.add("still in its lane: {describe_carton(carton)}") }
+  events = shift.events.map(((time, event)) => "{seconds(time)}: {describe_event(event)}\n")
+  cartons = shift.machine.shipped.map(describe_carton)
+    + shift.machine.unshipped().map(carton => "still in its lane: {describe_carton(carton)}")
+  [events.join(""), cartons.join(""), summary(shift)].filter(part => not part.is_empty()).join("\n")
+}
 
-  packed = machine.shipped.sum(carton => carton.fruit.size)
-  short = machine.shipped.count(is_short)
-  text.add("Shipped {packed} of {shift.plan.fruit} fruit in {seconds(shift.now)}. ")
-  text.add("Cartons: {machine.shipped.size - short} full, {short} short. ")
-  text.add("Extra laps: {machine.laps}.\n")
-  text
+fn summary(shift: Shift) -> Text {
+  shipped = shift.machine.shipped
+  packed = shipped.sum(carton => carton.fruit.size)
+  short = shipped.count(is_short)
+  "Shipped {packed} of {shift.plan.fruit} fruit in {seconds(shift.now)}. "
+    + "Cartons: {shipped.size - short} full, {short} short. Extra laps: {shift.machine.laps}.\n"
 }
 
 fn seconds(time: Duration) -> Text { "{time.float_seconds().to_fixed(2)}s" }
+
+// People count nodes from 1.
+fn describe_event(event: Event) -> Text {
+  match event {
+    :crashed(node) => "node {node + 1} crashes"
+    :restarted(node) => "node {node + 1} restarts"
+    :cut_off(node, outage) => "node {node + 1} is cut off for {seconds(outage)}"
+    :took_over(found) => "node {found.node + 1} leads, with {found.riders} fruit bound for cartons"
+      + " ({found.past_gate} past the gate)"
+  }
+}
 
 fn is_short(carton: PackedCarton) -> Bool {
   carton.fruit.first() is some(first) and carton.fruit.size < class_of(first.grams).count

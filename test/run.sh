@@ -30,3 +30,7 @@ check_shift() {
 check_shift 300
 check_shift 300 --lanes 255
 check_shift 300 --nodes 255
+check_shift 2000 --nodes 5 --crashes 40 --partitions 20 --blackouts 5 --loss 25
+
+# An eight-hour shift.
+check_shift 200000 --crashes 100 --partitions 20 --blackouts 5

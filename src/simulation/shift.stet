@@ -3,20 +3,25 @@ import cli
 import random
 import ../belt { time_per_cup }
 import ../controller { Controller }
+import ../grader { Takeover }
 import ../packing { Lane }
 import ../replica { Message, NodeId, Replica }
 import ../signals { Reading }
 import ../sizes { Grams }
+import ./faults { Fault, Planned }
 import ./machine { Machine }
 import ./network { Network, Percent }
 
 // Simulates a shift of an avocado grader, and prints every carton's contents.
 pub data Plan {
-  fruit: u32 = 300,   // how many avocados to grade
-  lanes: Lanes = 10,  // how many carton lanes the machine has
-  nodes: Nodes = 3,   // how many controllers there are
-  loss: Percent = 2,  // the percentage of packets that the network loses
-  seed: u64 = 1,      // picks the crop, and the timing of everything
+  fruit: u32 = 300,     // how many avocados to grade
+  lanes: Lanes = 10,    // how many carton lanes the machine has
+  nodes: Nodes = 3,     // how many controllers there are
+  crashes: u16 = 3,     // how many crashes: two in three hit the leader, and the rest any node
+  partitions: u16 = 0,  // how many times the leader is cut off from the other nodes
+  blackouts: u16 = 0,   // how many times all of the nodes crash at once
+  loss: Percent = 2,    // the percentage of packets that the network loses
+  seed: u64 = 1,        // picks the crop, and the timing of everything
 }
 
 pub Plan is cli.Cli
@@ -29,12 +34,34 @@ const time_per_step = 10ms
 // A shift is abandoned when it has made no progress for this long.
 pub const patience = 10m
 
+// A crash leaves nothing but the node's disk.
+pub type Node = running(Controller) | down(disk: Replica, until: Duration)
+
+pub fn Node.replica(self) -> read Replica {
+  match self {
+    :running(controller) => controller.replica
+    :down(disk, _) => disk
+  }
+}
+
+pub type Event =
+  | crashed(NodeId)
+  | restarted(NodeId)
+  | cut_off(node: NodeId, outage: Duration)
+  | took_over(Takeover)
+
 pub type Shift {
   pub readonly plan: Plan,
   pub readonly now: Duration = 0s,
   pub readonly machine: Machine,
-  pub readonly nodes: List<Controller>,
+  pub readonly nodes: List<Node>,
+  pub readonly events: List<(Duration, Event)> = [],
   network: Network,
+  rng: random.Rng,
+  faults_to_come: List<Planned>,
+  // Nodes that are cut off can reach each other and the machine, but not the other nodes.
+  cut_off_until: List<Duration>,
+  takeovers_seen: Size = 0,
   progress: Int = 0,
   progressed_at: Duration = 0s,
 }
@@ -42,14 +69,17 @@ pub type Shift {
 pub fn Shift.new(plan: Plan) -> Shift {
   var rng = random.new(plan.seed)
   crop = List.filled_by(plan.fruit, _ => Grams(130 + rng.below(111) + rng.below(111)))
-  Shift {
-    plan,
-    machine: Machine(crop, Lane(plan.lanes), random.new(rng.next())),
-    network: Network(plan.loss, random.new(rng.next())),
-    nodes: List.filled_by(plan.nodes, id => {
-      Controller.boot(Replica(id, plan.nodes), random.new(rng.next()), 0s)
-    }),
-  }
+  machine = Machine(crop, Lane(plan.lanes), random.new(rng.next()))
+  network = Network(plan.loss, random.new(rng.next()))
+  nodes = List.filled_by(plan.nodes, id => boot(Replica(id, plan.nodes), edit rng, 0s))
+  faults_to_come =
+    faults.schedule(plan.fruit, plan.crashes, plan.partitions, plan.blackouts, edit rng)
+  cut_off_until = List.filled(plan.nodes, 0s)
+  Shift { plan, machine, nodes, network, rng, faults_to_come, cut_off_until }
+}
+
+fn boot(take disk: Replica, edit rng: random.Rng, now: Duration) -> Node {
+  :running(Controller.boot(disk, random.new(rng.next()), now))
 }
 
 pub fn run(plan: Plan) -> Shift {
@@ -58,11 +88,13 @@ pub fn run(plan: Plan) -> Shift {
   shift
 }
 
-// Whether every fruit has been shipped, and every node has replayed the whole log.
+// Whether every fruit has been shipped, every fault has struck, and every node is running and has
+// replayed the whole log.
 pub fn Shift.is_complete(self) -> Bool {
-  size = @nodes[0].replica.log.size
-  @machine.is_finished()
-    and @nodes.all(node => node.replica.log.size == size and node.grader.applied == size)
+  size = @nodes[0].replica().log.size
+  @faults_to_come.is_empty() and @machine.is_finished() and @nodes.all(node => {
+    node is :running(it) and it.replica.log.size == size and it.grader.applied == size
+  })
 }
 
 fn Shift.is_over(self) -> Bool { @is_complete() or @now - @progressed_at >= patience }
@@ -70,16 +102,21 @@ fn Shift.is_over(self) -> Bool { @is_complete() or @now - @progressed_at >= pati
 fn Shift.step(edit self) {
   @now += time_per_step
   if @now >= time_per_cup * (@machine.position + 1) { @advance_belt() }
-  for edit node in @nodes {
-    for message in take node.tick(@now) { @network.send(:message(message), @now) }
-  }
-
+  for id in 0..@nodes.size { @tick(id) }
   while @network.receive(@now) is some(packet) {
     match packet {
       :message(message) => @deliver_message(message)
       :reading(to, reading) => @deliver_reading(to, reading)
       :command(command) => @machine.obey(command)
     }
+  }
+
+  @note_takeovers()
+  if @faults_to_come.last() is some(next)
+      and next.after_fruit <= @machine.fed
+      and @leader() is some(leader) {
+    @strike(next.fault, leader)
+    @faults_to_come.pop()
   }
 }
 
@@ -92,10 +129,65 @@ fn Shift.advance_belt(edit self) {
   if progress > @progress { (@progress, @progressed_at) = (progress, @now) }
 }
 
+fn Shift.tick(edit self, id: NodeId) {
+  match edit @nodes[id] {
+    :running(controller) => for message in take controller.tick(@now) {
+      @network.send(:message(message), @now)
+    }
+    :down(disk, until) => if @now >= until {
+      @nodes[id] = boot(copy disk, edit @rng, @now)
+      @events.push((@now, :restarted(id)))
+    }
+  }
+}
+
 fn Shift.deliver_message(edit self, message: Message) {
-  if @nodes[message.to].receive(message) is some(reply) { @network.send(:message(reply), @now) }
+  if @is_cut_off(message.from) != @is_cut_off(message.to) { return }
+  :running(controller) = edit @nodes[message.to] else return
+  if controller.receive(message) is some(reply) { @network.send(:message(reply), @now) }
 }
 
 fn Shift.deliver_reading(edit self, to: NodeId, reading: Reading) {
-  for command in @nodes[to].sense(reading) { @network.send(:command(command), @now) }
+  :running(controller) = edit @nodes[to] else return
+  for command in controller.sense(reading) { @network.send(:command(command), @now) }
+}
+
+fn Shift.note_takeovers(edit self) {
+  for node in @nodes {
+    :running(controller) = node else continue
+    while controller.grader.takeovers.get(@takeovers_seen) is some(takeover) {
+      @events.push((@now, :took_over(takeover)))
+      @takeovers_seen += 1
+    }
+  }
+}
+
+fn Shift.is_cut_off(self, id: NodeId) -> Bool { @now < @cut_off_until[id] }
+
+fn Shift.leader(self) -> NodeId? {
+  for id, node in @nodes {
+    if node is :running(it) and it.replica.is_leader() and not @is_cut_off(id) { return id }
+  }
+
+  none
+}
+
+fn Shift.strike(edit self, fault: Fault, leader: NodeId) {
+  @progressed_at = @now
+  running = List.filled_by(@nodes.size, id => id).filter(id => @nodes[id] is :running(_))
+  match fault {
+    :leader_crash => @crash(leader)
+    :any_crash => @crash(running[@rng.below(running.size)])
+    :blackout => for id in running { @crash(id) }
+    :partition => {
+      outage = faults.outage(edit @rng)
+      @cut_off_until[leader] = @now + outage
+      @events.push((@now, :cut_off(leader, outage)))
+    }
+  }
+}
+
+fn Shift.crash(edit self, id: NodeId) {
+  @nodes[id] = :down(@nodes[id].replica(), @now + faults.outage(edit @rng))
+  @events.push((@now, :crashed(id)))
 }

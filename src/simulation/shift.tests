@@ -27,3 +27,33 @@ test "with no network the shift is abandoned, and no gate has fired" {
   expect not shift.is_complete() and shift.now == patience
   expect shift.machine.on_belt() == 5
 }
+
+test "with no faults there's one leader, and no fruit goes around" {
+  shift = run(Plan { fruit: 60, crashes: 0, loss: 0 })
+  expect shift.events.size == 1 and shift.machine.laps == 0
+}
+
+test "each fault that was asked for strikes, and each crashed node comes back" {
+  shift = run(Plan { fruit: 60, crashes: 4, partitions: 2 })
+  expect shift.events.count(((_, event)) => event is :crashed(_)) == 4
+  expect shift.events.count(((_, event)) => event is :restarted(_)) == 4
+  expect shift.events.count(((_, event)) => event is :cut_off(_, _)) == 2
+  expect_all_shipped(shift)
+}
+
+test "a successor goes on filling the cartons that a crashed leader started" {
+  var shift = Shift(Plan { fruit: 100, crashes: 0 })
+  while shift.machine.fed < 50 { shift.step() }
+  started = shift.machine.unshipped()
+  shift.strike(each(:leader_crash, :partition, :blackout), shift.leader() else panic("no leader"))
+  while not shift.is_over() { shift.step() }
+
+  expect_all_shipped(shift)
+  expect shift.events.any(((_, event)) => event is :took_over(found) and found.past_gate > 0)
+  expect shift.machine.laps > 0 and started.size >= 5
+  for before in started {
+    after = shift.machine.shipped.first_where(it => it.label == before.label) else panic("lost")
+    expect after.fruit.size > before.fruit.size
+    expect after.fruit[..before.fruit.size] == before.fruit
+  }
+}
