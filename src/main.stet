@@ -3,6 +3,7 @@
 // Simulates a shift, and prints every carton's contents.
 import cli
 import io
+import system
 import ./report
 import ./simulation/shift
 
@@ -11,6 +12,10 @@ fn main() -> u8 {
   ended = shift.run(plan)
   io.with_stdout(add => add(report.describe(ended))) catch e {
     return io.report(3, "grader: the output is incomplete: {e}")
+  }
+
+  if ended.violations.first() is some(violation) {
+    return io.report(4, "grader: a rule was broken: {system.unquoted_line("{violation}")}")
   }
 
   if not ended.is_complete() {

@@ -3,11 +3,12 @@ import cli
 import random
 import ../belt { time_per_cup }
 import ../controller { Controller }
-import ../grader { Takeover }
+import ../grader { Grader, Takeover }
 import ../packing { Lane }
 import ../replica { Message, NodeId, Replica }
-import ../signals { Reading }
+import ../signals { Gate, Reading }
 import ../sizes { Grams }
+import ./audit { Violation }
 import ./faults { Fault, Planned }
 import ./machine { Machine }
 import ./network { Network, Percent }
@@ -56,6 +57,7 @@ pub type Shift {
   pub readonly machine: Machine,
   pub readonly nodes: List<Node>,
   pub readonly events: List<(Duration, Event)> = [],
+  pub readonly violations: List<Violation> = [],
   network: Network,
   rng: random.Rng,
   faults_to_come: List<Planned>,
@@ -84,8 +86,14 @@ fn boot(take disk: Replica, edit rng: random.Rng, now: Duration) -> Node {
 
 pub fn run(plan: Plan) -> Shift {
   var shift = Shift(plan)
-  while not shift.is_over() { shift.step() }
+  shift.finish()
   shift
+}
+
+fn Shift.finish(edit self) {
+  while not @is_over() { @step() }
+  @audit_states()
+  @audit_cartons()
 }
 
 // Whether every fruit has been shipped, every fault has struck, and every node is running and has
@@ -149,7 +157,11 @@ fn Shift.deliver_message(edit self, message: Message) {
 
 fn Shift.deliver_reading(edit self, to: NodeId, reading: Reading) {
   :running(controller) = edit @nodes[to] else return
-  for command in controller.sense(reading) { @network.send(:command(command), @now) }
+  commands = controller.sense(reading)
+  for command in commands {
+    if command is :fire(gate) { @audit_gate(gate) }
+    @network.send(:command(command), @now)
+  }
 }
 
 fn Shift.note_takeovers(edit self) {
@@ -190,4 +202,31 @@ fn Shift.strike(edit self, fault: Fault, leader: NodeId) {
 fn Shift.crash(edit self, id: NodeId) {
   @nodes[id] = :down(@nodes[id].replica(), @now + faults.outage(edit @rng))
   @events.push((@now, :crashed(id)))
+}
+
+// This is checked as the command is sent, since the choice may spread before the gate is due.
+fn Shift.audit_gate(edit self, gate: Gate) {
+  copies = @nodes.count(node => audit.supports(node.replica().log, gate))
+  if 2 * copies <= @nodes.size { @violations.push(:unstored_choice(gate)) }
+}
+
+fn Shift.audit_states(edit self) {
+  for id, node in @nodes {
+    :running(a) = node else continue
+    if @nodes[..id].any(other => other is :running(b) and audit.have_diverged(a.grader, b.grader)) {
+      @violations.push_unique(:diverged)
+    }
+  }
+}
+
+// Compares the real cartons with a fresh replay of the longest committed log.
+fn Shift.audit_cartons(edit self) {
+  node = @nodes.max_by(node => node.replica().committed) else panic("a plan has at least one node")
+  var grader = Grader()
+  for entry in node.replica().log[..node.replica().committed] { grader.apply(entry.choice) }
+  for carton in @machine.shipped + @machine.unshipped() {
+    @violations.append(audit.check_carton(carton, grader.packing.assigned))
+  }
+
+  for fruit in @machine.spilled { @violations.push(:spilled(fruit.id)) }
 }

@@ -1,9 +1,11 @@
+import ../packing { Label }
+
 fn Shift.shipped_ids(self) -> List<Size> {
   @machine.shipped.flat_map(carton => carton.fruit.map(fruit => fruit.id)).sorted()
 }
 
 fn expect_all_shipped(shift: Shift) {
-  expect shift.is_complete()
+  expect shift.is_complete() and shift.violations == []
   expect shift.shipped_ids() == List.filled_by(shift.plan.fruit, n => Size(n + 1))
 }
 
@@ -46,7 +48,7 @@ test "a successor goes on filling the cartons that a crashed leader started" {
   while shift.machine.fed < 50 { shift.step() }
   started = shift.machine.unshipped()
   shift.strike(each(:leader_crash, :partition, :blackout), shift.leader() else panic("no leader"))
-  while not shift.is_over() { shift.step() }
+  shift.finish()
 
   expect_all_shipped(shift)
   expect shift.events.any(((_, event)) => event is :took_over(found) and found.past_gate > 0)
@@ -56,4 +58,47 @@ test "a successor goes on filling the cartons that a crashed leader started" {
     expect after.fruit.size > before.fruit.size
     expect after.fruit[..before.fruit.size] == before.fruit
   }
+}
+
+test "the audit notices a gate that no node chose" {
+  var shift = Shift(Plan { fruit: 1, crashes: 0 })
+  while shift.machine.fed == 0 { shift.step() }
+  gate = Gate { lane: 1, position: shift.machine.position + 13, choice: 999 }
+  shift.audit_gate(gate)
+  shift.machine.obey(:fire(gate))
+  shift.finish()
+  expect shift.violations
+    == [:unstored_choice(gate), :wrong_carton(1, Label { lane: 1, number: 1 })]
+}
+
+type Few = Int where 0 <= it <= 6
+
+test "whatever fails, no rule is broken and every fruit is shipped" (
+  seed: u64,
+  size: Few,
+  lanes: Few,
+  crashes: Few,
+  partitions: Few,
+  blackouts: Few,
+  loss: Few,
+) {
+  var shift = Shift(Plan {
+    fruit: 80,
+    lanes: 3 + lanes,
+    nodes: 1 + size,
+    crashes: u16(crashes),
+    partitions: u16(partitions),
+    blackouts: u16(blackouts / 2),
+    loss: 5 * loss,
+    seed,
+  })
+
+  // The nodes' states are compared all through the shift, and not only at its end.
+  while not shift.is_over() {
+    shift.step()
+    if shift.now.ms() % 500 == 0 { shift.audit_states() }
+  }
+
+  shift.finish()
+  expect_all_shipped(shift)
 }

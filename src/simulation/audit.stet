@@ -1,0 +1,54 @@
+// Checks the rules from outside, against the nodes' disks and the machine's real cartons.
+import ../belt { distance_to_gate }
+import ../grader { Grader }
+import ../packing { FruitId, Label }
+import ../replica { Entry }
+import ../signals { Gate }
+import ../sizes { class_of }
+import ./machine { PackedCarton }
+
+pub type Violation =
+  | unstored_choice(Gate)
+  | overfilled(Label)
+  | mixed_sizes(Label)
+  | wrong_carton(FruitId, Label)
+  | spilled(FruitId)
+  | diverged
+
+pub Violation is Shown {
+  fn text(self) -> Text {
+    match self {
+      :unstored_choice(gate) => "gate {gate.lane} fired on a choice that a majority hadn't stored"
+      :overfilled(carton) => "carton {carton} exceeds its count"
+      :mixed_sizes(carton) => "carton {carton} mixes size classes"
+      :wrong_carton(id, carton) => "fruit #{id} is in carton {carton}, but wasn't assigned to it"
+      :spilled(id) => "fruit #{id} was tipped into a lane with no carton"
+      :diverged => "two nodes replayed as many choices, and reached different states"
+    }
+  }
+}
+
+// Whether this log holds the weighing that the gate is fired for.
+pub fn supports(log: [Entry], gate: Gate) -> Bool {
+  log.get(gate.choice)?.choice is some(:weighed(weighing))
+    and weighing.position + distance_to_gate(gate.lane) == gate.position
+}
+
+pub fn check_carton(carton: PackedCarton, assigned: Map<FruitId, Label>) -> List<Violation> {
+  var violations = List<Violation>()
+  classes = Set.of(carton.fruit.map(fruit => class_of(fruit.grams)))
+  if classes.size > 1 { violations.push(:mixed_sizes(carton.label)) }
+  if classes.any(class => carton.fruit.size > class.count) {
+    violations.push(:overfilled(carton.label))
+  }
+
+  for fruit in carton.fruit {
+    if assigned.get(fruit.id) != carton.label {
+      violations.push(:wrong_carton(fruit.id, carton.label))
+    }
+  }
+
+  violations
+}
+
+pub fn have_diverged(a: Grader, b: Grader) -> Bool { a.applied == b.applied and a != b }
