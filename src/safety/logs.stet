@@ -113,3 +113,25 @@ proof fn all_stay_from_leaders(after: Logs, world: World) {
     stays_from_leaders(after, world.logs, node.log, node.term, node.term)
   }
 }
+
+proof fn one_more_entry(logs: Logs, log: [Entry], entry: Entry) {
+  require is_from_leaders(logs, log, entry.term), log_of(logs, entry.term) == log + [entry]
+  claim is_from_leaders(logs, log + [entry], entry.term)
+  claim is_from_leaders(logs, log_of(logs, entry.term), entry.term)
+
+  longer = log + [entry]
+  prove every at in 0..longer.size {
+    longer[at].term <= entry.term and is_traced(logs, longer, at)
+  } by {
+    if at < log.size { trace(logs, log, entry.term, at) }
+  }
+}
+
+proof fn start_is_from_leaders(logs: Logs, start: [Entry], log: [Entry], term: Term) {
+  require is_from_leaders(logs, log, term), agree(start, log, start.size)
+  claim is_from_leaders(logs, start, term)
+
+  prove every at in 0..start.size { start[at].term <= term and is_traced(logs, start, at) } by {
+    trace(logs, log, term, at)
+  }
+}

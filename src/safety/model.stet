@@ -1,6 +1,6 @@
 // A model of the whole cluster, for proofs only. It remembers what the nodes forget: every vote,
 // every acknowledgment, and the log of each term's leader.
-part logs, elections
+part logs, elections, replication
 
 import ../replica { Entry, NodeId, Term }
 
