@@ -48,7 +48,7 @@ proof fn stays_from_leaders(after: Logs, before: Logs, log: [Entry], term: Term,
   }
 }
 
-proof fn logs_stay(logs: Logs) { claim logs_grow(logs, logs) }
+pub proof fn logs_stay(logs: Logs) { claim logs_grow(logs, logs) }
 
 // A log that's as up to date as one with a leader's own entries has those entries too, provided
 // that the later leaders do.
@@ -93,7 +93,7 @@ proof fn leader_is_traced(world: World, term: Term) {
   claim world.leaders.has(term) or log_of(world.logs, term).size == 0
 }
 
-proof fn node_is_traced(world: World, id: NodeId) {
+pub proof fn node_is_traced(world: World, id: NodeId) {
   require logs_match(world), id < world.nodes.size
   claim is_from_leaders(world.logs, world.nodes[id].log, world.nodes[id].term)
   claim if world.nodes[id].standing == :leader {
@@ -134,4 +134,18 @@ proof fn start_is_from_leaders(logs: Logs, start: [Entry], log: [Entry], term: T
   prove every at in 0..start.size { start[at].term <= term and is_traced(logs, start, at) } by {
     trace(logs, log, term, at)
   }
+}
+
+// If a node's entry has the same term as a leader's, their logs are the same up to it.
+pub proof fn same_mark_same_start(world: World, id: NodeId, term: Term, size: Int) {
+  require logs_match(world), id < world.nodes.size
+  require 0 < size <= world.nodes[id].log.size, size <= log_of(world.logs, term).size
+  require world.nodes[id].log[size - 1].term == log_of(world.logs, term)[size - 1].term
+
+  claim agree(world.nodes[id].log, log_of(world.logs, term), size)
+
+  node_is_traced(world, id)
+  leader_is_traced(world, term)
+  trace(world.logs, world.nodes[id].log, world.nodes[id].term, size - 1)
+  trace(world.logs, log_of(world.logs, term), term, size - 1)
 }
