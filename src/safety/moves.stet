@@ -111,3 +111,149 @@ pub spec fn count_vote(world: World, was: State, now: State, voter: NodeId) -> W
   proof knowledge_lasts(after, world, was)
   after
 }
+
+pub spec fn with_entry(state: State, entry: Entry) -> State {
+  State { ..state, log: state.log + [entry] }
+}
+
+// The leader adds an entry, and counts as having acknowledged it.
+pub spec fn propose(world: World, was: State, entry: Entry) -> World {
+  opaque
+
+  require is_sound(world), represents(world, was), was.log.size < Size.max_items()
+  require was.role is :leader(_), entry.term == was.term
+  claim is_move(result, world, was.id) and represents(result, with_entry(was, entry))
+  claim acked(result.nodes[was.id], was.term) > was.log.size
+
+  id = was.id
+  log = was.log + [entry]
+  proposed = model.with_proposal(world, id, entry)
+  proof model.propose(world, id, entry, proposed)
+  proof model.node_is_traced(proposed, id)
+  after = with_node(proposed, id, model.with_copy(proposed.nodes[id], log, Size(log.size)))
+  proof {
+    model.store(proposed, id, log, Size(log.size), after)
+    prove is_move(proposed, world, id)
+    prove is_move(after, proposed, id)
+    two_moves(after, proposed, world, id)
+    knowledge_lasts(after, world, was)
+    model.stays_decided(
+      after, world, was.log, was.committed, was.term, log, was.committed, was.term,
+    )
+  }
+
+  after
+}
+
+// A leader has noted that `peer` stored `size` entries, and may have committed more.
+pub spec fn is_ack_counted(now: State, was: State, peer: NodeId, size: Size) -> Bool {
+  :leader(before) = was.role else return identical(now, was)
+  :leader(progress) = now.role else return false
+  identical(now, State { ..was, role: now.role, committed: now.committed })
+    and progress.size == before.size
+    and (every at, each in progress {
+      each.stored <= before[at].stored or (at == peer and each.stored <= size)
+    })
+    and (now.committed == was.committed
+      or (model.is_own(was.log, was.term, now.committed)
+        and 2 * progress.count(each => each.stored >= now.committed) > was.nodes))
+}
+
+proof fn counted_acks_were_given(nodes: [Node], progress: [Progress], term: Term, size: Size) {
+  require progress.size == nodes.size
+  require every peer, node in nodes { progress[peer].stored <= acked(node, term) }
+  claim progress.count(each => each.stored >= size)
+    <= nodes.count(node => acked(node, term) >= size)
+}
+
+// Counting changes nothing in the model, since what the leader commits was chosen already.
+pub proof fn count_ack(world: World, was: State, now: State, peer: NodeId, size: Size) {
+  require is_sound(world), represents(world, was), is_ack_counted(now, was, peer, size)
+  require peer < was.nodes, size <= acked(world.nodes[peer], was.term)
+  claim represents(world, now)
+
+  if now.role is :leader(progress) and now.committed != was.committed {
+    counted_acks_were_given(world.nodes, progress, was.term, now.committed)
+    model.node_is_traced(world, was.id)
+    prove model.is_acked(world.nodes, was.term, now.committed)
+    model.decide(world, now.log, now.committed, was.term, was.term, now.committed)
+  }
+}
+
+// A follower has stored entries that follow on from its log, and that end at `end`.
+pub spec fn is_appended(now: State, was: State, append: Append, end: Size) -> Bool {
+  start = append.after.size
+  kept = max(start, was.committed)
+  is_new = end > was.committed
+    and append.entries.last() is some(last)
+    and not is_mark_of(was.log, Mark { size: end, term: last.term })
+  is_mark_of(was.log, append.after)
+    and end == start + append.entries.size
+    and identical(now, State { ..was, log: now.log, committed: now.committed })
+    and now.committed == max(was.committed, min(append.committed, end))
+    and now.log.size <= Size.max_items()
+    and if is_new {
+      kept <= was.log.size and now.log == was.log[..kept] + append.entries[kept - start..]
+    } else {
+      now.log == was.log
+    }
+}
+
+proof fn appending_copies(world: World, was: State, now: State, append: Append, end: Size) {
+  require is_sound(world), represents(world, was), is_appended(now, was, append, end)
+  require world.leaders.has(was.term), is_part_of(log_of(world.logs, was.term), append)
+  claim model.is_copy(now.log, was.log, log_of(world.logs, was.term), end)
+  claim agree(now.log, was.log, was.committed)
+
+  source = log_of(world.logs, was.term)
+  start = append.after.size
+  if start > 0 { model.same_mark_same_start(world, was.id, was.term, start) }
+  if was.committed > 0 {
+    model.decided_is_kept(world, was.log, was.committed, was.term)
+  }
+
+  prove agree(was.log, source, max(start, was.committed))
+  if append.entries.last() is some(last) {
+    prove source[end - 1] == last
+    if is_mark_of(was.log, Mark { size: end, term: last.term }) {
+      model.same_mark_same_start(world, was.id, was.term, end)
+    }
+  }
+}
+
+pub spec fn store(
+  world: World,
+  was: State,
+  now: State,
+  message: Message,
+  append: Append,
+  end: Size,
+) -> World {
+  opaque
+
+  require is_sound(world), represents(world, was), is_truthful(world, message)
+  require message.term == was.term, message.body == :append(append)
+  require was.role is :follower, is_appended(now, was, append, end)
+  claim is_move(result, world, was.id) and represents(result, now)
+  claim acked(result.nodes[was.id], was.term) >= end
+
+  term = was.term
+  source = log_of(world.logs, term)
+  prove world.leaders.has(term)
+    and is_part_of(source, append)
+    and is_decided(world, source, append.committed, term)
+  proof appending_copies(world, was, now, append, end)
+  after = with_node(world, was.id, model.with_copy(world.nodes[was.id], now.log, end))
+  proof {
+    model.store(world, was.id, now.log, end, after)
+    if now.committed == was.committed {
+      model.stays_decided(after, world, was.log, was.committed, term, now.log, now.committed, term)
+    } else {
+      model.stays_decided(
+        after, world, source, append.committed, term, now.log, now.committed, term,
+      )
+    }
+  }
+
+  after
+}
