@@ -1,7 +1,7 @@
 // Ties the real replicas and their messages to the model.
 part moves
 
-import ../replica { Append, Entry, Mark, Message, NodeId, Progress, Replica, Role, Term }
+import ../replica { Append, Body, Entry, Mark, Message, NodeId, Progress, Replica, Role, Term }
 import ./model {
   Node, Standing, World, acked, agree, follows, is_decided, is_running_in, is_sound, last_term,
   log_of, with_node,

@@ -202,3 +202,10 @@ proof fn elections_stay_fair(after: World, before: World) {
     if before.leaders.get(term) is some(id) { wins_last(after.nodes, before.nodes, id, term) }
   }
 }
+
+pub spec fn at_start(size: Size) -> World {
+  claim is_sound(result)
+
+  node = Node { term: 0, standing: :follower, log: [], votes: SpecMap(), acks: SpecMap() }
+  World { nodes: range_list(0, size).map(_ => node), leaders: SpecMap(), logs: SpecMap() }
+}

@@ -257,3 +257,131 @@ pub spec fn store(
 
   after
 }
+
+// What a node may say unprompted.
+pub spec fn is_announcement(state: State, message: Message) -> Bool {
+  message.from == state.id
+    and message.to < state.nodes
+    and message.term == state.term
+    and match message.body {
+      :ask_vote(end) => end.size == state.log.size and end.term == last_term(state.log)
+      :append(append) => state.role is :leader(_)
+        and is_part_of(state.log, append)
+        and append.committed == state.committed
+      else => false
+    }
+}
+
+pub proof fn speaks_truly(world: World, state: State, message: Message) {
+  require is_sound(world), represents(world, state), is_announcement(state, message)
+  claim is_truthful(world, message)
+
+  model.node_is_traced(world, state.id)
+  if state.role is :leader(_) {
+    no_move(world, state.id)
+    model.stays_decided(
+      world,
+      world,
+      state.log,
+      state.committed,
+      state.term,
+      log_of(world.logs, state.term),
+      state.committed,
+      state.term,
+    )
+  }
+}
+
+// What a node may do with a message of its own term, and what it may answer.
+spec fn is_handled(now: State, was: State, message: Message, answer: Body?) -> Bool {
+  opaque
+  match message.body {
+    :ask_vote(end) => if answer is none {
+      identical(now, was)
+    } else {
+      answer is some(:vote)
+        and may_vote(was, message.from, end)
+        and identical(now, State { ..was, voted_for: message.from })
+    }
+    :vote => answer is none and is_vote_counted(now, was, message.from)
+    :append(append) => if answer is some(:stored(end)) {
+      is_appended(now, as_follower(was, was.term), append, end)
+    } else {
+      answer is some(:refused(_)) and identical(now, as_follower(was, was.term))
+    }
+    :stored(size) => answer is none and is_ack_counted(now, was, message.from, size)
+    :refused(_) => answer is none and is_ack_counted(now, was, message.from, 0)
+  }
+}
+
+spec fn is_reply_to(reply: Message?, message: Message) -> Bool {
+  if reply is some(it) {
+    it.from == message.to and it.to == message.from and it.term == message.term
+  }
+}
+
+pub spec fn is_received(now: State, was: State, message: Message, reply: Message?) -> Bool {
+  if message.term < was.term { return identical(now, was) and reply is none }
+  ready = if message.term > was.term { as_follower(was, message.term) } else { was }
+  is_reply_to(reply, message) and is_handled(now, ready, message, reply?.body)
+}
+
+spec fn handle(world: World, was: State, now: State, message: Message, reply: Message?) -> World {
+  opaque
+
+  require is_sound(world), represents(world, was), is_truthful(world, message)
+  require message.to == was.id, message.term == was.term
+  require is_reply_to(reply, message), is_handled(now, was, message, reply?.body)
+  claim is_move(result, world, was.id) and represents(result, now) and now.id == was.id
+  claim if reply is some(answer) { is_truthful(result, answer) }
+
+  proof no_move(world, was.id)
+  prove message.from < was.nodes
+
+  match message.body {
+    :ask_vote(end) => if reply is none { world } else { give_vote(world, was, message, end) }
+    :vote => count_vote(world, was, now, message.from)
+    :append(append) => {
+      following = step_down(world, was, was.term)
+      some(:stored(end)) = reply?.body else return following
+      proof stays_truthful(following, world, message)
+      after = store(following, as_follower(was, was.term), now, message, append, end)
+      proof two_moves(after, following, world, was.id)
+      after
+    }
+    :stored(size) => {
+      proof count_ack(world, was, now, message.from, size)
+      world
+    }
+    :refused(_) => {
+      proof count_ack(world, was, now, message.from, 0)
+      world
+    }
+  }
+}
+
+pub spec fn receive(
+  world: World,
+  was: State,
+  now: State,
+  message: Message,
+  reply: Message?,
+) -> World {
+  opaque
+
+  require is_sound(world), represents(world, was), is_truthful(world, message)
+  require message.to == was.id, is_received(now, was, message, reply)
+  claim is_move(result, world, was.id) and represents(result, now) and now.id == was.id
+  claim if reply is some(answer) { is_truthful(result, answer) }
+
+  proof no_move(world, was.id)
+
+  if message.term < was.term { return world }
+  if message.term == was.term { return handle(world, was, now, message, reply) }
+
+  entered = step_down(world, was, message.term)
+  proof stays_truthful(entered, world, message)
+  after = handle(entered, as_follower(was, message.term), now, message, reply)
+  proof two_moves(after, entered, world, was.id)
+  after
+}
