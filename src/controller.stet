@@ -2,10 +2,10 @@
 // replays those that are committed, and the leader drives the machine from the replayed state
 // alone.
 import random
-import ./belt { Position }
-import ./grader { Choice, Grader }
+import ./belt { Position, distance_to_gate }
+import ./grader { Choice, Grader, calls_for }
 import ./packing { FruitId, Label }
-import ./replica { Message, NodeId, Replica }
+import ./replica { Entry, Message, Replica }
 import ./signals { Command, Gate, Reading }
 
 const heartbeat = 100ms
@@ -26,6 +26,35 @@ pub type Controller {
   election_at: Duration = 0s,
   send_at: Duration = 0s,
   idle_at: Map<Label, Duration> = Map(),
+}
+  // Only committed choices are replayed, and each drop comes from one of them.
+  claim @grader.applied <= @replica.committed and drops_are_logged(@grader, @replica.log)
+
+spec fn drops_are_logged(grader: Grader, log: [Entry]) -> Bool {
+  every id, rider in grader.riders {
+    if rider.drop is some(drop) {
+      drop.choice < grader.applied <= log.size
+        and calls_for(log[drop.choice].choice, id, rider.carton.lane, drop.position)
+    }
+  }
+}
+
+// The gate is fired for a committed choice, and tips that choice's fruit into its own carton's
+// lane.
+spec fn Controller.may_fire(self, gate: Gate) -> Bool {
+  gate.choice < @replica.committed
+    and @replica.log[gate.choice].choice is :weighed(weighing)
+    and gate.position == weighing.position + distance_to_gate(gate.lane)
+    and @grader.packing.assigned.get(weighing.fruit.id) is some(carton)
+    and carton.lane == gate.lane
+    and @grader.packing.open.has(carton)
+}
+
+// The carton has been closed, and no fruit is on its way to it.
+spec fn Controller.may_eject(self, carton: Label) -> Bool {
+  @grader.packing.cartons.has(carton)
+    and not @grader.packing.open.has(carton)
+    and every _, rider in @grader.riders { rider.carton != carton }
 }
 
 // Starts a node from what's on its disk, and rebuilds the rest by replaying the log.
@@ -69,6 +98,13 @@ pub fn Controller.receive(edit self, message: Message) -> Message? {
 
 // Handles a sensor's reading, and returns the commands for the machine.
 pub fn Controller.sense(edit self, reading: Reading) -> List<Command> {
+  claim every command in result {
+    match command {
+      :fire(gate) => @may_fire(gate)
+      :eject(carton) => @may_eject(carton)
+    }
+  }
+
   if reading is :belt_at(position) { @position = max(@position, position) }
   if not @replica.is_leader() { return [] }
   match reading {
@@ -84,6 +120,8 @@ pub fn Controller.sense(edit self, reading: Reading) -> List<Command> {
 }
 
 fn Controller.gates_due(self) -> List<Command> {
+  claim every command in result { command is :fire(gate) and @may_fire(gate) }
+
   var commands = List<Command>()
   for _, rider in @grader.riders {
     drop = rider.drop else continue

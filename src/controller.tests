@@ -1,5 +1,6 @@
 import ./belt { Weighing }
 import ./packing { Fruit }
+import ./replica { NodeId }
 
 // The gate of lane 1 is 13 cups from the scale.
 const carton = Label { lane: 1, number: 1 }

@@ -1,7 +1,7 @@
 // The state that every controller rebuilds from the log. It reads no clock and no sensor: all that
 // depends on timing reaches it as a Choice, so the same choices always give the same state.
-import ./belt { Position, Weighing }
-import ./packing { FruitId, Label, Packing }
+import ./belt { Position, Weighing, distance_to_gate }
+import ./packing { FruitId, Label, Lane, Packing }
 
 // What the leader saw happen next: which sensor spoke, or which timer ran out.
 pub type Choice =
@@ -33,6 +33,13 @@ pub type Grader {
     @packing.assigned.get(id) == rider.carton and @packing.open.has(rider.carton)
   }
 
+// Whether this choice is the weighing that puts this fruit over the lane's gate at this position.
+pub spec fn calls_for(choice: Choice, id: FruitId, lane: Lane, position: Int) -> Bool {
+  choice is :weighed(weighing)
+    and weighing.fruit.id == id
+    and position == weighing.position + distance_to_gate(lane)
+}
+
 pub fn Grader.new() -> Grader { Grader {} }
 
 pub fn Grader.apply(edit self, choice: Choice) {
@@ -43,6 +50,14 @@ pub fn Grader.apply(edit self, choice: Choice) {
 
   // A fruit stays on the belt until it's seen to land.
   claim every id, _ in old @riders { @riders.has(id) or choice == :landed(id) }
+
+  // A drop is only ever set by a weighing of that fruit.
+  claim every id, rider in @riders {
+    if rider.drop is some(drop) {
+      (old @riders).get(id) == rider
+        or (drop.choice == old @applied and calls_for(choice, id, rider.carton.lane, drop.position))
+    }
+  }
 
   match choice {
     :weighed(weighing) => @weigh(weighing)
@@ -83,8 +98,8 @@ fn Grader.land(edit self, id: FruitId) {
 // A successor can't tell whether a fruit that has passed its gate was tipped, so the fruit keeps
 // its place. Either its lane reports it, or it comes around to the scale again.
 fn Grader.take_over(edit self, node: Size, position: Position) {
-  claim every _, rider in @riders {
-    if rider.drop is some(drop) { drop.position > position }
+  claim every id, rider in @riders {
+    if rider.drop is some(drop) { drop.position > position and (old @riders).get(id) == rider }
   }
 
   for _, edit rider in @riders {
