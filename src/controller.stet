@@ -29,6 +29,31 @@ pub type Controller {
 }
   // Only committed choices are replayed, and each drop comes from one of them.
   claim @grader.applied <= @replica.committed and drops_are_logged(@grader, @replica.log)
+  // The grader's state depends on those choices, and on nothing else.
+  claim identical(replayed(@replica.log, @grader.applied), @grader)
+
+// The result is optional so that proofs needn't know that `apply` returns.
+fn after(take grader: Grader, choice: Choice) -> Grader? {
+  grader.apply(choice)
+  grader
+}
+
+spec fn replayed(log: [Entry], count: Int) -> Grader? {
+  if count <= 0 { return Grader() }
+  after(try replayed(log, count - 1), (try log.get(count - 1)).choice)
+}
+
+// Nodes that have replayed the same choices are in identical states.
+pub proof fn same_choices_same_state(a: Controller, b: Controller) {
+  require a.grader.applied == b.grader.applied
+  require every at in 0..a.grader.applied { a.replica.log[at] == b.replica.log[at] }
+
+  claim identical(a.grader, b.grader)
+
+  prove every count in 0..=a.grader.applied {
+    identical(replayed(a.replica.log, count), replayed(b.replica.log, count))
+  }
+}
 
 spec fn drops_are_logged(grader: Grader, log: [Entry]) -> Bool {
   every id, rider in grader.riders {
@@ -41,7 +66,7 @@ spec fn drops_are_logged(grader: Grader, log: [Entry]) -> Bool {
 
 // The gate is fired for a committed choice, and tips that choice's fruit into its own carton's
 // lane.
-spec fn Controller.may_fire(self, gate: Gate) -> Bool {
+pub spec fn Controller.may_fire(self, gate: Gate) -> Bool {
   gate.choice < @replica.committed
     and @replica.log[gate.choice].choice is :weighed(weighing)
     and gate.position == weighing.position + distance_to_gate(gate.lane)
