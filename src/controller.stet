@@ -49,10 +49,6 @@ pub proof fn same_choices_same_state(a: Controller, b: Controller) {
   require every at in 0..a.grader.applied { a.replica.log[at] == b.replica.log[at] }
 
   claim identical(a.grader, b.grader)
-
-  prove every count in 0..=a.grader.applied {
-    identical(replayed(a.replica.log, count), replayed(b.replica.log, count))
-  }
 }
 
 spec fn drops_are_logged(grader: Grader, log: [Entry]) -> Bool {

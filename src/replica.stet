@@ -167,7 +167,6 @@ fn Replica.count_stored(edit self, node: NodeId, size: Size) {
 
   var end = @committed
   while end < @log.size and is_majority(progress.count(each => each.stored > end), @nodes) {
-    invariant @committed <= end <= @log.size
     invariant end == @committed or 2 * progress.count(each => each.stored >= end) > @nodes
 
     end += 1

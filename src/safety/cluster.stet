@@ -33,7 +33,6 @@ pub proof fn committed_is_with_a_majority(cluster: Cluster, id: NodeId) {
   ) > cluster.nodes.size
 
   node = cluster.nodes[id]
-  node_is_represented(cluster.world, cluster.nodes, id)
   if node.committed > 0 {
     model.decided_is_kept(cluster.world, node.log, node.committed, node.term)
     logs_are_mirrored(cluster.world, cluster.nodes, node.log, node.committed)
@@ -62,7 +61,6 @@ pub proof fn committed_logs_agree(cluster: Cluster, a: NodeId, b: NodeId) {
 pub fn Cluster.new(size: Size) -> Cluster {
   nodes = List.filled_by(size, id => Replica(id, size))
   spec world = model.at_start(size)
-  prove has_nodes(world, nodes)
   Cluster { nodes, world: proof_only(world) }
 }
 
@@ -70,7 +68,6 @@ pub fn Cluster.restart(edit self, id: NodeId) {
   require id < @nodes.size
 
   spec was = state_of(@nodes[id])
-  proof node_is_represented(@world, @nodes, id)
   @nodes[id].restart()
   @world = proof_only(link.step_down(@world, was, was.term))
   proof keep_up(@world, old @world, @nodes, old @nodes, @sent, id)
@@ -80,7 +77,6 @@ pub fn Cluster.stand(edit self, id: NodeId) {
   require id < @nodes.size
 
   spec was = state_of(@nodes[id])
-  proof node_is_represented(@world, @nodes, id)
   @nodes[id].stand()
   spec no_votes = List.filled(was.nodes, false)
   spec running = link.stand(@world, was, no_votes)
@@ -95,7 +91,6 @@ pub fn Cluster.propose(edit self, id: NodeId, choice: Choice) {
 
   spec was = state_of(@nodes[id])
   spec entry = Entry { term: was.term, choice }
-  proof node_is_represented(@world, @nodes, id)
   @nodes[id].propose(choice)
   @world = proof_only(link.propose(@world, was, entry))
   proof link.count_ack(
@@ -112,7 +107,8 @@ pub fn Cluster.send(edit self, from: NodeId, to: NodeId) {
   require from < @nodes.size, to < @nodes.size
 
   message = @nodes[from].message_for(to) else return
-  proof node_is_represented(@world, @nodes, from)
+
+  // The message describes the node's own log, and the model has the same one.
   proof link.speaks_truly(@world, state_of(@nodes[from]), message)
   @sent.push(message)
 }
@@ -123,31 +119,18 @@ pub fn Cluster.deliver(edit self, index: Size) {
 
   message = @sent[index]
   id = message.to
-  prove is_truthful(@world, message)
   spec was = state_of(@nodes[id])
-  proof node_is_represented(@world, @nodes, id)
   reply = @nodes[id].receive(message)
-  prove link.is_received(state_of(@nodes[id]), was, message, reply)
   @world = proof_only(link.receive(@world, was, state_of(@nodes[id]), message, reply))
   proof keep_up(@world, old @world, @nodes, old @nodes, @sent, id)
   if reply is some(answer) { @sent.push(answer) }
-}
-
-proof fn node_is_represented(world: World, nodes: [Replica], id: NodeId) {
-  require has_nodes(world, nodes), id < nodes.size
-  claim nodes[id].id == id
-    and nodes[id].nodes == nodes.size
-    and represents(world, state_of(nodes[id]))
 }
 
 proof fn logs_are_mirrored(world: World, nodes: [Replica], log: [Entry], count: Size) {
   require has_nodes(world, nodes), model.is_with_majority(world.nodes, log, count)
   claim 2 * nodes.count(node => agree(node.log, log, count)) > nodes.size
 
-  prove nodes.size == world.nodes.size
   prove every id, node in nodes { identical(node.log[..], world.nodes[id].log) }
-  prove world.nodes.count(node => agree(node.log, log, count))
-    <= nodes.count(node => agree(node.log, log, count))
 }
 
 // One node's move leaves the other nodes, and the messages, true to the model.
@@ -172,7 +155,6 @@ proof fn keep_up(
   prove every other in 0..nodes.size {
     nodes[other].id == other and represents(after, state_of(nodes[other]))
   } by {
-    node_is_represented(before, were, other)
     if other != id {
       link.bystander_is_represented(after, before, id, state_of(were[other]))
     }

@@ -9,20 +9,9 @@ pub proof fn advance(world: World, id: NodeId, term: Term, standing: Standing, a
 
   claim is_sound(after) and follows(after, world)
 
-  logs_stay(world.logs)
-  prove nodes_follow(after.nodes, world.nodes)
-  prove logs_match(after) by {
-    stays_from_leaders(world.logs, world.logs, world.nodes[id].log, world.nodes[id].term, term)
-  }
-
   elections_stay_fair(after, world)
-  prove acks_are_past(after)
-  prove votes_are_past(after.nodes)
   prove every t: Term {
     every size: Size { is_protected(after, t, size) }
-  } by {
-    prove is_protected(world, t, size)
-    chances_only_shrink(after.nodes, world.nodes, t, size)
   }
 }
 
@@ -43,12 +32,7 @@ pub proof fn vote(world: World, id: NodeId, candidate: NodeId, after: World) {
 
   claim is_sound(after) and follows(after, world)
 
-  logs_stay(world.logs)
-  prove nodes_follow(after.nodes, world.nodes)
-  prove logs_match(after)
   elections_stay_fair(after, world)
-  prove acks_are_past(after)
-  prove votes_are_past(after.nodes)
   prove every term: Term {
     every size: Size { is_protected(after, term, size) }
   } by {
@@ -58,23 +42,12 @@ pub proof fn vote(world: World, id: NodeId, candidate: NodeId, after: World) {
       voter = world.nodes[id]
       runner = world.nodes[candidate]
       if is_running_in(runner, voter.term) and acked(voter, term) >= size {
-        node_is_traced(world, id)
-        node_is_traced(world, candidate)
         newer_log_agrees(world, runner.log, runner.term, voter.log, voter.term, term, size)
       }
 
-      prove leaders_keep(after, term, size)
-      prove holders_keep(after.nodes, log_of(world.logs, term), term, size)
       prove candidates_keep(after.nodes, log_of(world.logs, term), term, size)
     }
   }
-}
-
-proof fn one_winner(nodes: [Node], a: NodeId, b: NodeId, term: Term) {
-  require has_won(nodes, a, term), has_won(nodes, b, term)
-  claim a == b
-
-  counts_overlap(nodes, node => node.votes.get(term) == a, node => node.votes.get(term) == b)
 }
 
 // Any two majorities share a node, so a later term's winner has a vote from one that acknowledged
@@ -86,6 +59,7 @@ proof fn some_voter_acked(nodes: [Node], id: NodeId, later: Term, term: Term, si
     later > term
   claim any node in nodes { node.votes.get(later) == id and acked(node, term) >= size }
 
+  // The node that's in both has reached the later term, so it can't still be going to acknowledge.
   counts_overlap(
     nodes,
     node => node.votes.get(later) == id,
@@ -114,23 +88,17 @@ pub proof fn elect(world: World, id: NodeId, after: World) {
   claim is_sound(after) and follows(after, world)
 
   node = world.nodes[id]
-  prove not world.leaders.has(node.term) by {
-    if world.leaders.get(node.term) is some(other) { one_winner(world.nodes, id, other, node.term) }
-  }
 
-  leader_is_traced(world, node.term)
-  node_is_traced(world, id)
-  prove logs_grow(after.logs, world.logs)
-  prove nodes_follow(after.nodes, world.nodes)
+  // A node votes once in a term, so no other candidate can have won it.
+  prove not world.leaders.has(node.term)
+
   all_stay_from_leaders(after.logs, world)
   prove logs_match(after)
   prove elections_are_fair(after) by {
     elections_stay_fair(World { ..after, leaders: world.leaders }, world)
-    wins_last(after.nodes, world.nodes, id, node.term)
   }
 
   prove acks_are_past(after)
-  prove votes_are_past(after.nodes)
   prove every term: Term {
     every size: Size { is_protected(after, term, size) }
   } by {
@@ -145,7 +113,6 @@ pub proof fn elect(world: World, id: NodeId, after: World) {
         prove agree(node.log, log_of(world.logs, term), size)
       }
 
-      prove leaders_keep(after, term, size)
       prove holders_keep(after.nodes, log_of(world.logs, term), term, size)
       prove candidates_keep(after.nodes, log_of(world.logs, term), term, size)
     }

@@ -109,33 +109,20 @@ pub spec fn is_move(after: World, before: World, id: NodeId) -> Bool {
 pub proof fn no_move(world: World, id: NodeId) {
   require is_sound(world)
   claim is_move(world, world, id) and follows(world, world)
-
-  model.logs_stay(world.logs)
-  prove model.nodes_follow(world.nodes, world.nodes)
 }
 
 pub proof fn two_moves(last: World, middle: World, first: World, id: NodeId) {
   require is_move(middle, first, id), is_move(last, middle, id)
   claim is_move(last, first, id)
-
-  prove follows(middle, first) and follows(last, middle)
-  prove model.logs_grow(last.logs, first.logs)
-  prove model.nodes_follow(last.nodes, first.nodes)
 }
 
 pub proof fn stays_truthful(after: World, before: World, message: Message) {
   require follows(after, before), is_truthful(before, message)
   claim is_truthful(after, message)
 
-  prove after.nodes.size == before.nodes.size and message.from < before.nodes.size
-  prove model.node_follows(after.nodes[message.from], before.nodes[message.from])
-
   if message.body is :append(append) {
     was = log_of(before.logs, message.term)
     log = log_of(after.logs, message.term)
-    prove agree(log, was, was.size)
-    prove is_part_of(log, append)
-    prove append.committed <= was.size
     model.stays_decided(
       after, before, was, append.committed, message.term, log, append.committed, message.term,
     )

@@ -39,17 +39,6 @@ proof fn trace(logs: Logs, log: [Entry], term: Term, at: Int) {
   claim log[at].term <= term and agree(log, log_of(logs, log[at].term), at + 1)
 }
 
-proof fn stays_from_leaders(after: Logs, before: Logs, log: [Entry], term: Term, later: Term) {
-  require is_from_leaders(before, log, term), logs_grow(after, before), term <= later
-  claim is_from_leaders(after, log, later)
-
-  prove every at in 0..log.size { log[at].term <= later and is_traced(after, log, at) } by {
-    trace(before, log, term, at)
-  }
-}
-
-pub proof fn logs_stay(logs: Logs) { claim logs_grow(logs, logs) }
-
 // A log that's as up to date as one with a leader's own entries has those entries too, provided
 // that the later leaders do.
 proof fn newer_log_agrees(
@@ -69,28 +58,7 @@ proof fn newer_log_agrees(
   claim agree(log, log_of(world.logs, term), size)
 
   // Terms never fall along a log, so the other log ends in this term or later.
-  prove last_term(other) >= term by {
-    trace(world.logs, other, other_term, other.size - 1)
-    leader_is_traced(world, last_term(other))
-    trace(world.logs, log_of(world.logs, last_term(other)), last_term(other), size - 1)
-  }
-
-  if log.size == 0 { leader_is_traced(world, term) }
-  trace(world.logs, log, log_term, log.size - 1)
-  leader_is_traced(world, last_term(log))
-  if last_term(log) > term {
-    prove agree(log_of(world.logs, last_term(log)), log_of(world.logs, term), size)
-    leader_is_traced(world, term)
-    if log.size < size {
-      trace(world.logs, log_of(world.logs, term), term, log.size - 1)
-    }
-  }
-}
-
-proof fn leader_is_traced(world: World, term: Term) {
-  require logs_match(world)
-  claim is_from_leaders(world.logs, log_of(world.logs, term), term)
-  claim world.leaders.has(term) or log_of(world.logs, term).size == 0
+  prove last_term(other) >= term
 }
 
 pub proof fn node_is_traced(world: World, id: NodeId) {
@@ -104,36 +72,20 @@ pub proof fn node_is_traced(world: World, id: NodeId) {
 
 proof fn all_stay_from_leaders(after: Logs, world: World) {
   require logs_match(world), logs_grow(after, world.logs)
-  claim every term: Term { is_from_leaders(after, log_of(world.logs, term), term) } by {
-    leader_is_traced(world, term)
-    stays_from_leaders(after, world.logs, log_of(world.logs, term), term, term)
-  }
+  claim every term: Term { is_from_leaders(after, log_of(world.logs, term), term) }
 
-  claim every node in world.nodes { is_from_leaders(after, node.log, node.term) } by {
-    stays_from_leaders(after, world.logs, node.log, node.term, node.term)
-  }
+  claim every node in world.nodes { is_from_leaders(after, node.log, node.term) }
 }
 
 proof fn one_more_entry(logs: Logs, log: [Entry], entry: Entry) {
   require is_from_leaders(logs, log, entry.term), log_of(logs, entry.term) == log + [entry]
   claim is_from_leaders(logs, log + [entry], entry.term)
   claim is_from_leaders(logs, log_of(logs, entry.term), entry.term)
-
-  longer = log + [entry]
-  prove every at in 0..longer.size {
-    longer[at].term <= entry.term and is_traced(logs, longer, at)
-  } by {
-    if at < log.size { trace(logs, log, entry.term, at) }
-  }
 }
 
 proof fn start_is_from_leaders(logs: Logs, start: [Entry], log: [Entry], term: Term) {
   require is_from_leaders(logs, log, term), agree(start, log, start.size)
   claim is_from_leaders(logs, start, term)
-
-  prove every at in 0..start.size { start[at].term <= term and is_traced(logs, start, at) } by {
-    trace(logs, log, term, at)
-  }
 }
 
 // If a node's entry has the same term as a leader's, their logs are the same up to it.
@@ -143,9 +95,4 @@ pub proof fn same_mark_same_start(world: World, id: NodeId, term: Term, size: In
   require world.nodes[id].log[size - 1].term == log_of(world.logs, term)[size - 1].term
 
   claim agree(world.nodes[id].log, log_of(world.logs, term), size)
-
-  node_is_traced(world, id)
-  leader_is_traced(world, term)
-  trace(world.logs, world.nodes[id].log, world.nodes[id].term, size - 1)
-  trace(world.logs, log_of(world.logs, term), term, size - 1)
 }

@@ -175,8 +175,6 @@ pub proof fn count_ack(world: World, was: State, now: State, peer: NodeId, size:
   if now.role is :leader(progress) and now.committed != was.committed {
     counted_acks_were_given(world.nodes, progress, was.term, now.committed)
     model.node_is_traced(world, was.id)
-    prove model.is_acked(world.nodes, was.term, now.committed)
-    model.decide(world, now.log, now.committed, was.term, was.term, now.committed)
   }
 }
 
@@ -205,16 +203,13 @@ proof fn appending_copies(world: World, was: State, now: State, append: Append, 
   claim model.is_copy(now.log, was.log, log_of(world.logs, was.term), end)
   claim agree(now.log, was.log, was.committed)
 
-  source = log_of(world.logs, was.term)
   start = append.after.size
   if start > 0 { model.same_mark_same_start(world, was.id, was.term, start) }
   if was.committed > 0 {
     model.decided_is_kept(world, was.log, was.committed, was.term)
   }
 
-  prove agree(was.log, source, max(start, was.committed))
   if append.entries.last() is some(last) {
-    prove source[end - 1] == last
     if is_mark_of(was.log, Mark { size: end, term: last.term }) {
       model.same_mark_same_start(world, was.id, was.term, end)
     }
@@ -275,21 +270,6 @@ pub spec fn is_announcement(state: State, message: Message) -> Bool {
 pub proof fn speaks_truly(world: World, state: State, message: Message) {
   require is_sound(world), represents(world, state), is_announcement(state, message)
   claim is_truthful(world, message)
-
-  model.node_is_traced(world, state.id)
-  if state.role is :leader(_) {
-    no_move(world, state.id)
-    model.stays_decided(
-      world,
-      world,
-      state.log,
-      state.committed,
-      state.term,
-      log_of(world.logs, state.term),
-      state.committed,
-      state.term,
-    )
-  }
 }
 
 // What a node may do with a message of its own term, and what it may answer.

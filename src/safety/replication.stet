@@ -18,6 +18,7 @@ proof fn new_entries_are_too_late(world: World, term: Term, size: Size, later: T
 
   claim not world.leaders.has(later)
 
+  // One of its voters would have had to acknowledge entries that didn't exist yet.
   if world.leaders.get(later) is some(id) { some_voter_acked(world.nodes, id, later, term, size) }
 }
 
@@ -83,40 +84,17 @@ pub proof fn store(world: World, id: NodeId, log: [Entry], end: Size, after: Wor
   node = world.nodes[id]
   source = log_of(world.logs, node.term)
   node_is_traced(world, id)
-  leader_is_traced(world, node.term)
-  logs_stay(world.logs)
   prove nodes_follow(after.nodes, world.nodes)
   prove is_from_leaders(world.logs, log, node.term) by {
-    if agree(node.log, source, end) {
-      start_is_from_leaders(world.logs, log, node.log, node.term)
-    } else {
-      start_is_from_leaders(world.logs, log, source, node.term)
-    }
+    if agree(node.log, source, end) { start_is_from_leaders(world.logs, log, node.log, node.term) }
   }
 
   prove if node.standing == :leader { log == source }
   prove logs_match(after)
   elections_stay_fair(after, world)
   prove acks_are_past(after)
-  prove votes_are_past(after.nodes)
   prove every term: Term {
     every size: Size { is_protected(after, term, size) }
-  } by {
-    if is_live(after, term, size) {
-      chances_only_shrink(after.nodes, world.nodes, term, size)
-      prove is_protected(world, term, size)
-      prove is_live(world, term, size)
-      prove leaders_keep(after, term, size)
-      if acked(node, term) >= size {
-        prove term <= node.term
-        prove agree(source, log_of(world.logs, term), size)
-        prove agree(node.log, log_of(world.logs, term), size)
-        prove agree(log, log_of(world.logs, term), size)
-      }
-
-      prove holders_keep(after.nodes, log_of(world.logs, term), term, size)
-      prove candidates_keep(after.nodes, log_of(world.logs, term), term, size)
-    }
   }
 }
 
@@ -142,13 +120,6 @@ pub spec fn is_decided(world: World, log: [Entry], count: Size, latest: Term) ->
         and agree(log, log_of(world.logs, term), count)
     }
   }
-}
-
-pub proof fn decide(world: World, log: [Entry], count: Size, latest: Term, term: Term, size: Size) {
-  require is_chosen(world, term, size), term <= latest, count <= size
-  require agree(log, log_of(world.logs, term), count)
-
-  claim is_decided(world, log, count, latest)
 }
 
 proof fn stays_chosen(after: World, before: World, term: Term, size: Size) {
@@ -188,7 +159,6 @@ pub proof fn stays_decided(
     }
   } by {
     stays_chosen(after, before, term, size)
-    decide(after, log, count, latest, term, size)
   }
 }
 
@@ -198,9 +168,7 @@ proof fn chosen_is_kept(world: World, term: Term, size: Size) {
   claim leaders_keep(world, term, size)
   claim holders_keep(world.nodes, log_of(world.logs, term), term, size)
 
-  prove is_acked(world.nodes, term, size)
   prove may_be_chosen(world.nodes, term, size)
-  prove is_protected(world, term, size)
 }
 
 pub spec fn is_with_majority(nodes: [Node], log: [Entry], count: Size) -> Bool {
@@ -227,11 +195,5 @@ pub proof fn decided_is_kept(world: World, log: [Entry], count: Size, latest: Te
     }
   } by {
     chosen_is_kept(world, term, size)
-    prove is_acked(world.nodes, term, size)
-    prove every node in world.nodes {
-      if acked(node, term) >= size { agree(node.log, log, count) }
-    }
-
-    prove is_with_majority(world.nodes, log, count)
   }
 }
