@@ -19,7 +19,7 @@ pub data Drop { position: Int, choice: Size }
 pub data Rider { carton: Label, drop: Drop? }
 
 // What a successor found on the belt.
-pub data Takeover { node: Size, position: Position, riders: Size, past_gate: Size }
+pub data Takeover { node: Size, riders: Size, past_gate: Size }
 
 pub type Grader {
   pub readonly packing: Packing = Packing(),
@@ -107,5 +107,5 @@ fn Grader.take_over(edit self, node: Size, position: Position) {
   }
 
   past_gate = @riders.count((_, rider) => rider.drop is none)
-  @takeovers.push(Takeover { node, position, riders: @riders.size, past_gate })
+  @takeovers.push(Takeover { node, riders: @riders.size, past_gate })
 }

@@ -40,7 +40,7 @@ test "the idle timer closes a started carton, unless the scale spoke first" {
 
 test "a successor lets fruit that has passed its gate go around, to the same carton" {
   var grader = replay([:carton_ready(carton), weighed(1, 100), weighed(2, 101), :took_over(2, 113)])
-  expect grader.takeovers == [Takeover { node: 2, position: 113, riders: 2, past_gate: 1 }]
+  expect grader.takeovers == [Takeover { node: 2, riders: 2, past_gate: 1 }]
   expect grader.riders[1].drop is none
   expect grader.riders[2].drop == Drop { position: 114, choice: 2 }
 
