@@ -60,6 +60,19 @@ test "a successor goes on filling the cartons that a crashed leader started" {
   }
 }
 
+test "a cut-off leader goes on choosing beside its successor, and none of that is acted on" {
+  var shift = Shift(Plan { fruit: 60, crashes: 0, loss: 0 })
+  while shift.machine.fed < 20 { shift.step() }
+  deposed = shift.leader() else panic("no leader")
+  shift.cut_off_until[deposed] = shift.now + 5s
+  for _ in 0..400 { shift.step() }
+
+  expect shift.nodes.count(node => node.replica().is_leader()) == 2
+  expect shift.nodes[deposed].replica().log.size > shift.nodes[deposed].replica().committed + 20
+  shift.finish()
+  expect_all_shipped(shift)
+}
+
 test "the audit notices a gate that no node chose" {
   var shift = Shift(Plan { fruit: 1, crashes: 0 })
   while shift.machine.fed == 0 { shift.step() }
