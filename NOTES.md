@@ -17,3 +17,23 @@
 5. Controllers that have replayed the same number of choices are in identical states.
 6. A takeover loses nothing: the same cartons go on filling, and fruit that has passed its gate
    goes around again.
+
+## Other rules
+- The classes start at 300 g (size 12), 260 g (14), 230 g (16), 205 g (18) and 185 g (20). Anything
+  lighter is size 24.
+- A fruit joins the started carton of its size, or else starts the empty one that has waited
+  longest. With neither, it goes around unassigned. So does a fruit whose weighing isn't logged.
+- A carton is closed short once no fruit has landed in it for 15 seconds and none is on the way.
+  That's also how the last cartons of a shift leave.
+- The belt never stops, even with no leader. It moves 10 cups a second, feeds about 7 fruit a
+  second after a 2-second start, and takes 2 seconds to change a carton.
+- A takeover's "past the gate" counts fruit that wasn't known to have landed. Some of it has, and
+  its lane reports that. The rest goes around.
+- A takeover is printed when a majority has stored it, so a leader that never gets that far isn't.
+- A fault waits until there's a leader, and lasts from 0.2 to 6 seconds. A cut-off leader can still
+  reach the gates. A crash never loses what's on the node's disk.
+- `--loss` applies to sensors and gates as well as to messages between nodes. Even at 0, one packet
+  in 100 is repeated, and one in 100 is held up for as much as 2 seconds.
+- A shift is abandoned after 10 simulated minutes in which no fruit lands, no carton leaves and no
+  fault strikes. That starts to happen at about 75% loss.
+- The simulator takes at most 255 nodes, 255 lanes, 65,535 of each fault and 2^32 - 1 fruit.
