@@ -1,8 +1,9 @@
 #!/bin/sh
-# Runs the built program, $PROGRAM, and checks the cartons that it prints.
+# Runs the built program, $PROGRAM, and checks the timeline and the cartons that it prints.
 set -eu
 
 # Runs a shift of $1 fruit. Each must be listed once, in a carton of its size that has room for it.
+# No node may be said to lead while it's down, or at the same moment as another takeover.
 check_shift() {
   "$PROGRAM" --fruit "$@" > out
   awk -v total="$1" '
@@ -10,6 +11,12 @@ check_shift() {
       return g >= 300 ? 12 : g >= 260 ? 14 : g >= 230 ? 16 : g >= 205 ? 18 : g >= 185 ? 20 : 24
     }
     function fail(why) { print why; failed = 1; exit }
+    / crashes$/ { down[$3] = 1 }
+    / restarts$/ { down[$3] = 0 }
+    / leads, / {
+      if (down[$3]) fail($1 " node " $3 " leads while it is down")
+      if (takeovers_at[$1]++) fail($1 " two takeovers are shown")
+    }
     /^carton/ { carton = $2; size = $4 + 0 }
     /^  #/ {
       if (NF > size) fail(carton " is overfilled")
@@ -30,7 +37,9 @@ check_shift() {
 check_shift 300
 check_shift 300 --lanes 255
 check_shift 300 --nodes 255
+check_shift 300 --crashes 1000
 check_shift 2000 --nodes 5 --crashes 40 --partitions 20 --blackouts 5 --loss 25
 
 # An eight-hour shift.
+check_shift 300 --crashes 1000
 check_shift 200000 --crashes 100 --partitions 20 --blackouts 5
