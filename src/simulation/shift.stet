@@ -164,14 +164,22 @@ fn Shift.deliver_reading(edit self, to: NodeId, reading: Reading) {
   }
 }
 
+// A leader only commits up to an entry of its own term. So the newest takeover in any node's replay
+// was completed by its own node, and in this step if it's new. Any other new one was left for a
+// successor to commit, or is already out of date. This has to run before a fault strikes, since a
+// crash loses the replay.
 fn Shift.note_takeovers(edit self) {
+  var newest: Takeover? = none
   for node in @nodes {
     :running(controller) = node else continue
-    while controller.grader.takeovers.get(@takeovers_seen) is some(takeover) {
-      @events.push((@now, :took_over(takeover)))
-      @takeovers_seen += 1
+    takeovers = controller.grader.takeovers
+    if takeovers.size > @takeovers_seen {
+      newest = takeovers.last()
+      @takeovers_seen = takeovers.size
     }
   }
+
+  if newest is some(takeover) { @events.push((@now, :took_over(takeover))) }
 }
 
 fn Shift.is_cut_off(self, id: NodeId) -> Bool { @now < @cut_off_until[id] }
