@@ -1,13 +1,7 @@
 # Notes
 
 ## Open questions about the spec
-- **Does a fruit that goes around again keep its carton?** Here it does. A successor can't tell
-  whether the old leader fired a gate, so giving the place away could overfill the carton, and
-  giving the fruit a new one would assign it twice. The cost is that the carton waits a lap.
-- **What are the size classes and counts?** The spec gives none. These are the counts of a 4 kg
-  carton, 12 to 24, and every weight has a class, so no fruit is rejected.
-- **May a carton leave with less than its count?** The spec only forbids more. Here a timer closes
-  a carton that has stopped getting fruit, so that another size can have the lane.
+None.
 
 ## Rules that must always hold
 1. No fruit is assigned to two cartons.
@@ -17,19 +11,31 @@
 5. Controllers that have replayed the same number of choices are in identical states.
 6. A takeover loses nothing: the same cartons go on filling, and fruit that has passed its gate
    goes around again.
+7. A node that the report says leads is running, and has just taken over, at the time shown.
+8. No two takeovers are shown at the same moment.
+9. Every takeover that its own node completes is shown once, unless a later one has been shown by
+   then.
 
 ## Other rules
-- The classes start at 300 g (size 12), 260 g (14), 230 g (16), 205 g (18) and 185 g (20). Anything
-  lighter is size 24.
+- The sizes are the counts of a 4 kg carton. The classes start at 300 g (size 12), 260 g (14),
+  230 g (16), 205 g (18) and 185 g (20). Anything lighter is size 24, so no fruit is rejected.
 - A fruit joins the started carton of its size, or else starts the empty one that has waited
   longest. With neither, it goes around unassigned. So does a fruit whose weighing isn't logged.
-- A carton is closed short once no fruit has landed in it for 15 seconds and none is on the way.
-  That's also how the last cartons of a shift leave.
+- A fruit that goes around again keeps its carton, which waits a lap for it. A successor can't tell
+  whether the old leader fired a gate, so giving the place away could overfill the carton.
+- A carton is closed short once no fruit has landed in it for 15 seconds and none is on the way, so
+  that another size can have the lane. That's also how the last cartons of a shift leave.
 - The belt never stops, even with no leader. It moves 10 cups a second, feeds about 7 fruit a
   second after a 2-second start, and takes 2 seconds to change a carton.
 - A takeover's "past the gate" counts fruit that wasn't known to have landed. Some of it has, and
   its lane reports that. The rest goes around.
-- A takeover is printed when a majority has stored it, so a leader that never gets that far isn't.
+- A node completes its takeover when, still leading, it learns that a majority has stored it. The
+  "leads" line is printed at that moment. A node that crashes or is replaced first gets no line for
+  that attempt, then or later, even if it leads again.
+- A node counts as still leading until it hears of a later election. So one that has been outvoted
+  and doesn't know it yet gets its line, unless a later takeover has been shown by then.
+- An earlier takeover is never printed after a later one. If two are completed at the same moment,
+  which is one 10 ms step, only the later is printed.
 - A fault waits until there's a leader, and lasts from 0.2 to 6 seconds. A cut-off leader can still
   reach the gates. A crash never loses what's on the node's disk.
 - `--loss` applies to sensors and gates as well as to messages between nodes. Even at 0, one packet
