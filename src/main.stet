@@ -9,7 +9,11 @@ import ./simulation/shift
 
 fn main() -> u8 {
   plan = cli.read<shift.Plan>("grader") catch e { return cli.report(e) }
-  ended = shift.run(plan)
+  conclude(shift.run(plan))
+}
+
+// Prints the report, and returns the exit code.
+fn conclude(ended: shift.Shift) -> u8 {
   io.with_stdout(add => add(report.describe(ended))) catch e {
     return io.report(3, "grader: the output is incomplete: {e}")
   }

@@ -1,5 +1,5 @@
 // These tests run the real main.
-import server/scenarios { CommandResult, run_command }
+import server/scenarios { CommandResult, run_command, start_command }
 
 fn with_tool(scene: fn()) { scenarios.run(main, autostart: false, scene) }
 
@@ -42,6 +42,36 @@ test "an option that's out of range exits with 2" with scenarios {
 
     for options in ["--lanes 0", "--lanes 256", "--loss 101", "--fruit -1"] {
       expect run_command(options).exit_code == 2
+    }
+  })
+}
+
+// test/run.sh has the output that's lost in other ways, since a scene can't lose it.
+test "a reader that closes the pipe ends it quietly, with 141" with scenarios {
+  with_tool(() => {
+    tool = start_command("--fruit 3", has_piped_output: true)
+    tool.close_output()
+    expect tool.wait_for_exit(1s) == 141 and tool.stderr() == ""
+  })
+}
+
+// No options lead to a broken rule, so this stands in for main.
+fn conclude_a_spill() -> u8 { conclude(shift.with_a_spill()) }
+
+test "a shift that breaks a rule is still reported, and exits with 4" with scenarios {
+  expected = """
+    0.62s: node 2 leads, with 0 fruit bound for cartons (0 past the gate)
+
+    carton 1-1: empty
+
+    Shipped 0 of 1 fruit in 3.30s. Cartons: 0 full, 1 short. Extra laps: 0.
+
+    """
+  scenarios.run(conclude_a_spill, autostart: false, () => {
+    expect run_command("") == CommandResult {
+      exit_code: 4,
+      stdout: expected,
+      stderr: "grader: a rule was broken: fruit #1 was tipped into a lane with no carton\n",
     }
   })
 }

@@ -32,7 +32,8 @@ fn describe_event(event: Event) -> Text {
 }
 
 fn is_short(carton: PackedCarton) -> Bool {
-  carton.fruit.first() is some(first) and carton.fruit.size < class_of(first.grams).count
+  first = carton.fruit.first() else return true
+  carton.fruit.size < class_of(first.grams).count
 }
 
 fn describe_carton(carton: PackedCarton) -> Text {

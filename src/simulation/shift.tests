@@ -1,5 +1,5 @@
 import ../packing { Label }
-import ../replica { Term }
+import ../replica { Append, Entry, Mark, Term }
 
 fn Shift.shipped_ids(self) -> List<Size> {
   @machine.shipped.flat_map(carton => carton.fruit.map(fruit => fruit.id)).sorted()
@@ -83,6 +83,60 @@ test "the audit notices a gate that no node chose" {
   shift.finish()
   expect shift.violations
     == [:unstored_choice(gate), :wrong_carton(1, Label { lane: 1, number: 1 })]
+}
+
+// Takes a carton away, behind the controllers' backs, just before the only fruit drops into it.
+pub fn with_a_spill() -> Shift {
+  var shift = Shift(Plan { fruit: 1, lanes: 1, crashes: 0, loss: 0 })
+  while shift.machine.fed == 0 { shift.step() }
+  shift.machine.obey(:eject(Label { lane: 1, number: 1 }))
+  shift.finish()
+  shift
+}
+
+test "the audit of a whole shift notices a spill" {
+  expect with_a_spill().violations == [:spilled(1)]
+}
+
+test "the audit of a whole shift notices a bad carton, whether or not it has been shipped" {
+  // No command gets through, but the first gate is stuck open.
+  var shift = Shift(Plan { fruit: 25, crashes: 0, loss: 100 })
+  for position in 0..200 {
+    shift.machine.obey(:fire(Gate { lane: 1, position, choice: 0 }))
+  }
+
+  while shift.machine.position < 200 { shift.step() }
+  carton = Label { lane: 1, number: 1 }
+  if each(false, true) { shift.machine.obey(:eject(carton)) }
+  shift.finish()
+
+  expect shift.violations[..2] == [:mixed_sizes(carton), :overfilled(carton)]
+  expect shift.violations[2..] == List.filled_by(25, n => Violation.wrong_carton(n + 1, carton))
+}
+
+// Restarts a node from a disk that holds this log, all of it committed.
+fn Shift.forge_disk(edit self, id: NodeId, take entries: List<Entry>) {
+  var disk = Replica(id, @nodes.size)
+  append = Append { after: Mark { size: 0, term: 0 }, committed: entries.size, entries }
+  term = @nodes[id].replica().term
+  _ = disk.receive(Message { from: id, to: id, term, body: :append(append) })
+  @nodes[id] = boot(disk, edit @rng, @now)
+}
+
+// Changes a node's record of the first takeover. That changes its state, and none of its commands.
+fn Shift.misremember_takeover(edit self, id: NodeId) {
+  replica = @nodes[id].replica()
+  var entries = copy replica.log[..replica.committed]
+  entries[0].choice = :took_over(99, 0)
+  @forge_disk(id, entries)
+}
+
+test "the audit of a whole shift notices a divergence" {
+  var shift = Shift(Plan { fruit: 10, crashes: 0, loss: 0 })
+  while not shift.is_over() { shift.step() }
+  shift.misremember_takeover(each(0..3))
+  shift.finish()
+  expect shift.violations == [:diverged]
 }
 
 type Few = Int where 0 <= it <= 6
