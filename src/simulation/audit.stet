@@ -52,3 +52,16 @@ pub fn check_carton(carton: PackedCarton, assigned: Map<FruitId, Label>) -> List
 }
 
 pub fn have_diverged(a: Grader, b: Grader) -> Bool { a.applied == b.applied and a != b }
+
+// Like `have_diverged`, but of what's finished it only compares the counts. So its cost doesn't
+// grow as the shift goes on.
+pub fn are_diverging(a: Grader, b: Grader) -> Bool {
+  if a.applied != b.applied { return false }
+  a.riders != b.riders
+    or a.packing.open != b.packing.open
+    or a.packing.open.any(label => a.packing.cartons[label] != b.packing.cartons[label])
+    or a.packing.cartons.size != b.packing.cartons.size
+    or a.packing.assigned.size != b.packing.assigned.size
+    or a.takeovers.size != b.takeovers.size
+    or a.takeovers.last() != b.takeovers.last()
+}

@@ -1,4 +1,5 @@
 import ../belt { Weighing }
+import ../grader { Choice }
 import ../packing { Fruit }
 
 const label = Label { lane: 1, number: 1 }
@@ -32,4 +33,31 @@ test "a node that's behind hasn't diverged, but one that replayed another choice
   expect not have_diverged(a, b)
   b.apply(:landed(1))
   expect have_diverged(a, b)
+}
+
+fn weighed(id: FruitId, grams: u16, position: Size) -> Choice {
+  :weighed(Weighing { fruit: Fruit { id, grams }, position })
+}
+
+test "the quick comparison sees whatever the latest choice changed" {
+  choices: List<Choice> = [
+    weighed(2, 300, 5),
+    weighed(2, 301, 5),
+    weighed(2, 300, 6),
+    :landed(1),
+    :landed(9),
+    :carton_ready(Label { lane: 2, number: 1 }),
+    :carton_idle(label),
+    :took_over(0, 0),
+    :took_over(1, 0),
+  ]
+  var a = Grader()
+  a.apply(:carton_ready(label))
+  a.apply(weighed(1, 300, 1))
+  if each(false, true) { a.apply(:landed(1)) }
+  var b = copy a
+  a.apply(choices[each(0..9)])
+  expect not are_diverging(a, b)
+  b.apply(choices[each(0..9)])
+  expect are_diverging(a, b) == (a != b)
 }

@@ -31,6 +31,7 @@ pub type Lanes = Int where 1 <= it <= 255
 pub type Nodes = Int where 1 <= it <= 255
 
 const time_per_step = 10ms
+const time_between_comparisons = 1s
 
 // A shift is abandoned when it has made no progress for this long.
 pub const patience = 10m
@@ -63,6 +64,8 @@ pub type Shift {
   faults_to_come: List<Planned>,
   // Nodes that are cut off can reach each other and the machine, but not the other nodes.
   cut_off_until: List<Duration>,
+  // When each node's state is next due to be compared with another's.
+  compare_at: List<Duration>,
   takeovers_seen: Size = 0,
   progress: Int = 0,
   progressed_at: Duration = 0s,
@@ -77,7 +80,8 @@ pub fn Shift.new(plan: Plan) -> Shift {
   faults_to_come =
     faults.schedule(plan.fruit, plan.crashes, plan.partitions, plan.blackouts, edit rng)
   cut_off_until = List.filled(plan.nodes, 0s)
-  Shift { plan, machine, nodes, network, rng, faults_to_come, cut_off_until }
+  compare_at = List.filled(plan.nodes, 0s)
+  Shift { plan, machine, nodes, network, rng, faults_to_come, cut_off_until, compare_at }
 }
 
 fn boot(take disk: Replica, edit rng: random.Rng, now: Duration) -> Node {
@@ -120,6 +124,10 @@ fn Shift.step(edit self) {
   }
 
   @note_takeovers()
+  for id in 0..@nodes.size {
+    if @now >= @compare_at[id] { @audit_state(id) }
+  }
+
   if @faults_to_come.last() is some(next)
       and next.after_fruit <= @machine.fed
       and @leader() is some(leader) {
@@ -208,6 +216,7 @@ fn Shift.strike(edit self, fault: Fault, leader: NodeId) {
 }
 
 fn Shift.crash(edit self, id: NodeId) {
+  @audit_state(id)  // The crash would wipe out any difference.
   @nodes[id] = :down(@nodes[id].replica(), @now + faults.outage(edit @rng))
   @events.push((@now, :crashed(id)))
 }
@@ -216,6 +225,19 @@ fn Shift.crash(edit self, id: NodeId) {
 fn Shift.audit_gate(edit self, gate: Gate) {
   copies = @nodes.count(node => audit.supports(node.replica().log, gate))
   if 2 * copies <= @nodes.size { @violations.push(:unstored_choice(gate)) }
+}
+
+// Compares a node with the first other one that has replayed as many choices. If there's none, its
+// comparison stays due.
+fn Shift.audit_state(edit self, id: NodeId) {
+  :running(own) = @nodes[id] else return
+  for peer, node in @nodes {
+    if peer != id and node is :running(other) and other.grader.applied == own.grader.applied {
+      if audit.are_diverging(own.grader, other.grader) { @violations.push_unique(:diverged) }
+      for each in [id, peer] { @compare_at[each] = @now + time_between_comparisons }
+      return
+    }
+  }
 }
 
 fn Shift.audit_states(edit self) {

@@ -1,5 +1,6 @@
+import ../grader { Choice }
 import ../packing { Label }
-import ../replica { Append, Entry, Mark, Term }
+import ../replica { Append, Mark, Term }
 
 fn Shift.shipped_ids(self) -> List<Size> {
   @machine.shipped.flat_map(carton => carton.fruit.map(fruit => fruit.id)).sorted()
@@ -114,29 +115,52 @@ test "the audit of a whole shift notices a bad carton, whether or not it has bee
   expect shift.violations[2..] == List.filled_by(25, n => Violation.wrong_carton(n + 1, carton))
 }
 
-// Restarts a node from a disk that holds this log, all of it committed.
-fn Shift.forge_disk(edit self, id: NodeId, take entries: List<Entry>) {
-  var disk = Replica(id, @nodes.size)
-  append = Append { after: Mark { size: 0, term: 0 }, committed: entries.size, entries }
-  term = @nodes[id].replica().term
-  _ = disk.receive(Message { from: id, to: id, term, body: :append(append) })
+// Restarts a node with another first choice on its disk, and returns the one that was there.
+fn Shift.forge_disk(edit self, id: NodeId, choice: Choice) -> Choice {
+  was = copy @nodes[id].replica()
+  var entries = copy was.log, disk = Replica(id, @nodes.size)
+  entries[0].choice = choice
+  append = Append { after: Mark { size: 0, term: 0 }, entries, committed: was.committed }
+  _ = disk.receive(Message { from: id, to: id, term: was.term, body: :append(append) })
   @nodes[id] = boot(disk, edit @rng, @now)
+  was.log[0].choice
 }
 
-// Changes a node's record of the first takeover. That changes its state, and none of its commands.
-fn Shift.misremember_takeover(edit self, id: NodeId) {
-  replica = @nodes[id].replica()
-  var entries = copy replica.log[..replica.committed]
-  entries[0].choice = :took_over(99, 0)
-  @forge_disk(id, entries)
-}
+// In place of the first takeover, this changes a node's state and none of its commands.
+const false_takeover: Choice = :took_over(99, 0)
 
-test "the audit of a whole shift notices a divergence" {
-  var shift = Shift(Plan { fruit: 10, crashes: 0, loss: 0 })
-  while not shift.is_over() { shift.step() }
-  shift.misremember_takeover(each(0..3))
+test "the audit of a whole shift notices a divergence at the end, however old its cause" {
+  var shift = run(Plan { fruit: 10, crashes: 2, loss: 0 })
+  expect shift.events.count(((_, event)) => event is :took_over(_)) > 1
+  _ = shift.forge_disk(each(0..3), false_takeover)
   shift.finish()
   expect shift.violations == [:diverged]
+}
+
+test "the audit of a whole shift notices a divergence that's gone by the end" {
+  var shift = Shift(Plan { fruit: 100, nodes: each(2, 3, 5), crashes: 0, loss: 0 })
+  while shift.machine.fed < 20 { shift.step() }
+  follower = ((shift.leader() else panic("no leader")) + 1) % shift.nodes.size
+  true_takeover = shift.forge_disk(follower, false_takeover)
+  for _ in 0..200 { shift.step() }
+  _ = shift.forge_disk(follower, true_takeover)
+  shift.finish()
+  expect shift.is_complete() and shift.violations == [:diverged]
+}
+
+test "a node is compared just before a crash wipes out its state" {
+  var shift = run(Plan { fruit: 10, crashes: 0, loss: 0 })
+  _ = shift.forge_disk(0, false_takeover)
+  shift.crash(0)
+  expect shift.violations == [:diverged]
+}
+
+test "each node's state is compared every few seconds, even a busy leader's" {
+  var shift = Shift(Plan { nodes: each(2, 3, 5), crashes: 0 })
+  while not shift.is_over() {
+    shift.step()
+    expect shift.compare_at.all(due => shift.now - due < 3s)
+  }
 }
 
 type Few = Int where 0 <= it <= 6
@@ -161,7 +185,7 @@ test "whatever fails, no rule is broken and every fruit is shipped" (
     seed,
   })
 
-  // The nodes' states are compared all through the shift, and not only at its end.
+  // The nodes' whole states are compared all through the shift, and not only at its end.
   while not shift.is_over() {
     shift.step()
     if shift.now.ms() % 500 == 0 { shift.audit_states() }
