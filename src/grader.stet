@@ -1,7 +1,8 @@
 // The state that every controller rebuilds from the log. It reads no clock and no sensor: all that
 // depends on timing reaches it as a Choice, so the same choices always give the same state.
 import ./belt { Position, Weighing, distance_to_gate }
-import ./packing { FruitId, Label, Lane, Packing }
+import ./packing { Fruit, FruitId, Label, Lane, Packing }
+import ./sizes { class_of }
 
 // What the leader saw happen next: which sensor spoke, or which timer ran out.
 pub type Choice =
@@ -40,6 +41,41 @@ pub spec fn calls_for(choice: Choice, id: FruitId, lane: Lane, position: Int) ->
     and position == weighing.position + distance_to_gate(lane)
 }
 
+// Whether the fruit is set to drop into its carton, at the moment that this weighing calls for.
+pub spec fn Grader.will_drop(self, weighing: Weighing) -> Bool {
+  @riders.get(weighing.fruit.id) is some(rider)
+    and rider.drop is some(drop)
+    and drop.position == weighing.position + distance_to_gate(rider.carton.lane)
+}
+
+// Whether the fruit has come around for its carton, or is new and there's room for it.
+pub spec fn Grader.can_place(self, fruit: Fruit) -> Bool {
+  @riders.has(fruit.id) or (not @packing.assigned.has(fruit.id) and @packing.has_room_for(fruit))
+}
+
+// Whether this choice may change a rider's drop: it's news of that fruit, or a takeover that finds
+// it past its gate.
+spec fn affects(choice: Choice, id: FruitId, rider: Rider) -> Bool {
+  match choice {
+    :weighed(weighing) => weighing.fruit.id == id
+    :landed(landed) => landed == id
+    :took_over(_, position) => rider.drop is some(drop) and drop.position <= position
+    :carton_ready(_) | :carton_idle(_) => false
+  }
+}
+
+// Whether this choice finishes the carton: it's the landing of its last fruit, or its idle timer.
+spec fn Grader.is_finished_by(self, label: Label, choice: Choice) -> Bool {
+  first = @packing.cartons.get(label)?.fruit.first() else return false
+  match choice {
+    :landed(last) => @riders.get(last)?.carton == label
+      and @packing.cartons[label].fruit.size == class_of(first.grams).count
+      and every id, rider in @riders { id == last or rider.carton != label }
+    :carton_idle(idle) => idle == label and every _, rider in @riders { rider.carton != label }
+    else => false
+  }
+}
+
 pub fn Grader.new() -> Grader { Grader {} }
 
 pub fn Grader.apply(edit self, choice: Choice) {
@@ -57,6 +93,39 @@ pub fn Grader.apply(edit self, choice: Choice) {
       (old @riders).get(id) == rider
         or (drop.choice == old @applied and calls_for(choice, id, rider.carton.lane, drop.position))
     }
+  }
+
+  // A weighing gives a new fruit a carton if there's room, and sets its drop. It also sets a new
+  // drop for a fruit that has come around.
+  claim if choice is :weighed(weighing) and (old self).can_place(weighing.fruit) {
+    @will_drop(weighing)
+  }
+
+  // Nothing else makes a fruit miss its drop.
+  claim every id, rider in old @riders { affects(choice, id, rider) or @riders.get(id) == rider }
+
+  // A takeover leaves every carton as it was, and lets fruit that has passed its gate go around.
+  claim if choice is :took_over(_, position) {
+    identical(@packing, old @packing) and every _, rider in @riders {
+      if rider.drop is some(drop) { drop.position > position }
+    }
+  }
+
+  claim if choice is :landed(id) { not @riders.has(id) }
+
+  // A carton is open from when it's first reported until it's finished, and never again.
+  claim every label: Label {
+    @packing.cartons.has(label)
+      == ((old @packing.cartons).has(label) or choice == :carton_ready(label))
+  }
+
+  claim every label: Label {
+    @packing.open.has(label)
+      == if (old @packing.cartons).has(label) {
+        (old @packing.open).has(label) and not (old self).is_finished_by(label, choice)
+      } else {
+        choice == :carton_ready(label)
+      }
   }
 
   match choice {
@@ -100,6 +169,10 @@ fn Grader.land(edit self, id: FruitId) {
 fn Grader.take_over(edit self, node: Size, position: Position) {
   claim every id, rider in @riders {
     if rider.drop is some(drop) { drop.position > position and (old @riders).get(id) == rider }
+  }
+
+  claim every id, rider in old @riders {
+    (rider.drop is some(drop) and drop.position <= position) or @riders.get(id) == rider
   }
 
   for _, edit rider in @riders {

@@ -39,6 +39,19 @@ pub type Packing {
   claim every label, carton in @cartons {
     every fruit in carton.fruit { @assigned.get(fruit.id) == label }
   }
+  // Each assignment takes up a place in its carton.
+  claim every id, label in @assigned {
+    @cartons.get(label) is some(carton) and any fruit in carton.fruit { fruit.id == id }
+  }
+
+// Whether an open carton is empty, or is of this fruit's size and isn't full.
+pub spec fn Packing.has_room_for(self, fruit: Fruit) -> Bool {
+  class = class_of(fruit.grams)
+  any label in @open {
+    @cartons[label].fruit.size < class.count
+      and every other in @cartons[label].fruit { class_of(other.grams) == class }
+  }
+}
 
 pub fn Packing.new() -> Packing { Packing {} }
 
