@@ -78,8 +78,41 @@ spec fn Controller.may_eject(self, carton: Label) -> Bool {
     and every _, rider in @grader.riders { rider.carton != carton }
 }
 
+// The node has replayed all that it knows to be committed.
+pub spec fn Controller.is_caught_up(self) -> Bool { @grader.applied == @replica.committed }
+
+// The commands fire the gate of each fruit that's due to drop within the next four cups.
+spec fn fires_all_due(commands: [Command], grader: Grader, position: Int) -> Bool {
+  every _, rider in grader.riders {
+    if rider.drop is some(drop) and position < drop.position <= position + 4 {
+      commands.has(:fire(Gate {
+        lane: rider.carton.lane,
+        position: drop.position,
+        choice: drop.choice,
+      }))
+    }
+  }
+}
+
+spec fn is_logged(log: [Entry], choice: Choice) -> Bool {
+  any entry in log { entry.choice == choice }
+}
+
+// The log has whatever a lane's reading says that this grader didn't know.
+spec fn has_lane_news(log: [Entry], grader: Grader, carton: Label, landed: [FruitId]) -> Bool {
+  (grader.packing.cartons.has(carton) or is_logged(log, :carton_ready(carton)))
+    and every id in landed { not grader.riders.has(id) or is_logged(log, :landed(id)) }
+}
+
+// A node that has just been elected has logged its takeover.
+spec fn Controller.has_taken_over(self) -> Bool {
+  @replica.log.last() == Entry { term: @replica.term, choice: :took_over(@replica.id, @position) }
+}
+
 // Starts a node from what's on its disk, and rebuilds the rest by replaying the log.
 pub fn Controller.boot(take replica: Replica, take rng: random.Rng, now: Duration) -> Controller {
+  claim result.is_caught_up()
+
   replica.restart()
   var controller = Controller { replica, rng, now }
   controller.put_off_election()
@@ -89,6 +122,9 @@ pub fn Controller.boot(take replica: Replica, take rng: random.Rng, now: Duratio
 
 // Runs the timers, and returns the messages that are due.
 pub fn Controller.tick(edit self, now: Duration) -> List<Message> {
+  claim if (old self).is_caught_up() { @is_caught_up() }
+  claim if @replica.is_leader() and not (old @replica).is_leader() { @has_taken_over() }
+
   @now = now
   if @replica.is_leader() {
     @put_off_election()
@@ -109,6 +145,9 @@ pub fn Controller.tick(edit self, now: Duration) -> List<Message> {
 
 // Handles another node's message, and returns the reply.
 pub fn Controller.receive(edit self, message: Message) -> Message? {
+  claim @is_caught_up()
+  claim if @replica.is_leader() and not (old @replica).is_leader() { @has_taken_over() }
+
   was_leader = @replica.is_leader()
   reply = @replica.receive(message)
   if reply is not none { @put_off_election() }
@@ -126,6 +165,24 @@ pub fn Controller.sense(edit self, reading: Reading) -> List<Command> {
     }
   }
 
+  // The leader acts on every reading.
+  claim if (old @replica).is_leader() {
+    match reading {
+      :belt_at(position) => fires_all_due(result, old @grader, max(old @position, position))
+      :weighed(weighing) => {
+        @replica.log
+          == old @replica.log + [Entry { term: @replica.term, choice: :weighed(weighing) }]
+      }
+      :lane(carton, landed) => if (old @grader).packing.is_closed(carton) {
+        result == [:eject(carton)]
+      } else {
+        has_lane_news(@replica.log, old @grader, carton, landed)
+      }
+    }
+  }
+
+  claim if (old self).is_caught_up() { @is_caught_up() }
+
   if reading is :belt_at(position) { @position = max(@position, position) }
   if not @replica.is_leader() { return [] }
   match reading {
@@ -142,6 +199,7 @@ pub fn Controller.sense(edit self, reading: Reading) -> List<Command> {
 
 fn Controller.gates_due(self) -> List<Command> {
   claim every command in result { command is :fire(gate) and @may_fire(gate) }
+  claim fires_all_due(result, @grader, @position)
 
   var commands = List<Command>()
   for _, rider in @grader.riders {
@@ -157,8 +215,14 @@ fn Controller.gates_due(self) -> List<Command> {
 
 // A lane repeats its reading, so a successor learns of whatever landed while nobody was leading.
 fn Controller.log_lane_news(edit self, carton: Label, landed: [FruitId]) {
+  claim has_lane_news(@replica.log, old @grader, carton, landed)
+  claim if (old self).is_caught_up() { @is_caught_up() }
+
   if not @grader.packing.cartons.has(carton) { @choose(:carton_ready(carton)) }
-  for id in landed {
+  for at, id in landed {
+    invariant has_lane_news(@replica.log, old @grader, carton, landed[..at])
+    invariant keeps_riders(@grader, old @grader, @replica.log)
+
     if @grader.riders.has(id) { @choose(:landed(id)) }
   }
 }
@@ -187,13 +251,25 @@ fn Controller.stand(edit self) {
 fn Controller.take_over(edit self) { @choose(:took_over(@replica.id, @position)) }
 
 fn Controller.choose(edit self, choice: Choice) {
+  claim @replica.log == old @replica.log + [Entry { term: @replica.term, choice }]
+  claim @is_caught_up() and keeps_riders(@grader, old @grader, @replica.log)
+
   @replica.propose(choice)
   @send_at = @now
   @catch_up()  // A lone node is its own majority.
 }
 
+// Each fruit that was riding still is, unless the log has its landing.
+spec fn keeps_riders(now: Grader, was: Grader, log: [Entry]) -> Bool {
+  every id, _ in was.riders { now.riders.has(id) or is_logged(log, :landed(id)) }
+}
+
 fn Controller.catch_up(edit self) {
+  claim @is_caught_up() and keeps_riders(@grader, old @grader, @replica.log)
+
   while @grader.applied < @replica.committed {
+    invariant keeps_riders(@grader, old @grader, @replica.log)
+
     choice = @replica.log[@grader.applied].choice
 
     // Followers keep these timers too, so that they're already running after a takeover.
