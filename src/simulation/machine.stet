@@ -1,8 +1,10 @@
 // The grading machine. It knows nothing of sizes, counts or leaders, and does what any controller
 // tells it, so a wrong command ends up as a wrong carton.
+part machine_terms
+
 import random
 import ../belt { Position, Weighing, cup_count, distance_to_gate }
-import ../packing { Fruit, Label, Lane }
+import ../packing { Fruit, FruitId, Label, Lane }
 import ../signals { Command, Gate, Reading }
 import ../sizes { Grams }
 
@@ -29,9 +31,19 @@ pub type Machine {
   crop: List<Grams>,
   cups: List<Fruit?>,
   chutes: List<Chute>,
-  armed: List<Gate> = [],
+  pub readonly armed: List<Gate> = [],
   rng: random.Rng,
 }
+  // The belt is long enough for its lanes, which are numbered from 1.
+  claim @chutes.size <= 255 and @cups.size == cup_count(Lane(@chutes.size))
+  claim every at, chute in @chutes {
+    chute.carton.label.lane == at + 1 and chute.carton.label.number >= 1
+  }
+  // Each fruit that has been fed is in exactly one place, and there's no other fruit.
+  claim @fed <= @crop.size
+  claim every fruit: Fruit {
+    @places_of(fruit) == if @has_fed(fruit) { 1 } else { 0 }
+  }
 
 pub fn Machine.new(take crop: List<Grams>, lanes: Lane, take rng: random.Rng) -> Machine {
   var chutes = List<Chute>()
@@ -54,6 +66,8 @@ pub fn Machine.is_finished(self) -> Bool {
 }
 
 pub fn Machine.obey(edit self, command: Command) {
+  claim @has_obeyed(old self, command)
+
   match command {
     :fire(gate) => if gate.position > @position { @armed.push(gate) }
     :eject(label) => {
@@ -68,6 +82,15 @@ pub fn Machine.obey(edit self, command: Command) {
 
 // Moves the belt on by one cup, and returns what the sensors say.
 pub fn Machine.advance(edit self) -> List<Reading> {
+  claim @position == old @position + 1 and @follows(old self)
+  claim @has_tipped(old self, @position)
+  claim every reading in result { @confirms(reading) }
+
+  // A fruit that's still in its cup after a lap is weighed again.
+  claim if (old self).in_cup(@position) is some(fruit) {
+    result.has(:weighed(Weighing { fruit, position: @position }))
+  }
+
   @position += 1
   var readings: List<Reading> = [:belt_at(@position)]
   if @load_scale() is some(fruit) {
@@ -76,9 +99,12 @@ pub fn Machine.advance(edit self) -> List<Reading> {
 
   fired = @fire_gates()
   for chute in @chutes {
+    invariant every reading in readings { @confirms(reading) }
+
     waited = @position - chute.ready_at
     if waited >= 0
         and (waited % cups_between_lane_readings == 0 or fired.has(chute.carton.label.lane)) {
+      proof packed_is_off_the_belt(self, chute)
       readings.push(:lane(chute.carton.label, chute.carton.fruit.map(fruit => fruit.id)))
     }
   }
@@ -107,9 +133,13 @@ fn Machine.load_scale(edit self) -> Fruit? {
 
 // Tips whatever is over each gate that's due, and returns those gates' lanes.
 fn Machine.fire_gates(edit self) -> List<Lane> {
+  claim @has_tipped(old self, @position) and @has_only_emptied(old self)
+
   lanes = @armed.filter(gate => gate.position == @position).map(gate => gate.lane)
   @armed.retain(gate => gate.position > @position)
   for lane in lanes {
+    invariant @has_tipped(old self, @position) and @has_only_emptied(old self)
+
     cup = @cup_at(distance_to_gate(lane))
     fruit = @cups[cup].take() else continue
     edit chute = @chutes[lane - 1]
