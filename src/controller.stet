@@ -38,7 +38,7 @@ fn after(take grader: Grader, choice: Choice) -> Grader? {
   grader
 }
 
-spec fn replayed(log: [Entry], count: Int) -> Grader? {
+pub spec fn replayed(log: [Entry], count: Int) -> Grader? {
   if count <= 0 { return Grader() }
   after(try replayed(log, count - 1), (try log.get(count - 1)).choice)
 }

@@ -113,6 +113,16 @@ pub fn Grader.apply(edit self, choice: Choice) {
 
   claim if choice is :landed(id) { not @riders.has(id) }
 
+  // Only a weighing adds a fruit to a carton, and the fruit then rides.
+  claim every label, carton in @packing.cartons {
+    every fruit in carton.fruit {
+      ((old @packing.cartons).get(label) is some(was) and was.fruit.has(fruit))
+        or (choice is :weighed(weighing) and weighing.fruit == fruit)
+    }
+  }
+
+  claim every id, _ in @packing.assigned { (old @packing.assigned).has(id) or @riders.has(id) }
+
   // A carton is open from when it's first reported until it's finished, and never again.
   claim every label: Label {
     @packing.cartons.has(label)

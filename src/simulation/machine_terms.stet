@@ -127,3 +127,11 @@ proof fn packed_is_off_the_belt(machine: Machine, chute: Chute) {
     if cup is some(fruit) { machine.has_fed(fruit) }
   }
 }
+
+pub proof fn holds_fed_fruit_once(machine: Machine, carton: PackedCarton) {
+  require machine.cartons().has(carton)
+  claim every fruit in carton.fruit { machine.has_fed(fruit) }
+  claim carton.fruit.all_distinct(fruit => fruit)
+
+  prove every fruit: Fruit { carton.fruit.count_of(fruit) <= machine.places_of(fruit) }
+}
