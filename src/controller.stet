@@ -1,6 +1,8 @@
 // The rules that each node follows. The leader turns readings and timers into choices, every node
 // replays those that are committed, and the leader drives the machine from the replayed state
 // alone.
+part controller_terms
+
 import random
 import ./belt { Position, distance_to_gate }
 import ./grader { Choice, Grader, calls_for }
@@ -31,83 +33,6 @@ pub type Controller {
   claim @grader.applied <= @replica.committed and drops_are_logged(@grader, @replica.log)
   // The grader's state depends on those choices, and on nothing else.
   claim identical(replayed(@replica.log, @grader.applied), @grader)
-
-// The result is optional so that proofs needn't know that `apply` returns.
-fn after(take grader: Grader, choice: Choice) -> Grader? {
-  grader.apply(choice)
-  grader
-}
-
-pub spec fn replayed(log: [Entry], count: Int) -> Grader? {
-  if count <= 0 { return Grader() }
-  after(try replayed(log, count - 1), (try log.get(count - 1)).choice)
-}
-
-// Nodes that have replayed the same choices are in identical states.
-pub proof fn same_choices_same_state(a: Controller, b: Controller) {
-  require a.grader.applied == b.grader.applied
-  require every at in 0..a.grader.applied { a.replica.log[at] == b.replica.log[at] }
-
-  claim identical(a.grader, b.grader)
-}
-
-spec fn drops_are_logged(grader: Grader, log: [Entry]) -> Bool {
-  every id, rider in grader.riders {
-    if rider.drop is some(drop) {
-      drop.choice < grader.applied <= log.size
-        and calls_for(log[drop.choice].choice, id, rider.carton.lane, drop.position)
-    }
-  }
-}
-
-// The gate is fired for a committed choice, and tips that choice's fruit into its own carton's
-// lane.
-pub spec fn Controller.may_fire(self, gate: Gate) -> Bool {
-  gate.choice < @replica.committed
-    and @replica.log[gate.choice].choice is :weighed(weighing)
-    and gate.position == weighing.position + distance_to_gate(gate.lane)
-    and @grader.packing.assigned.get(weighing.fruit.id) is some(carton)
-    and carton.lane == gate.lane
-    and @grader.packing.open.has(carton)
-}
-
-// The carton has been closed, and no fruit is on its way to it.
-spec fn Controller.may_eject(self, carton: Label) -> Bool {
-  @grader.packing.cartons.has(carton)
-    and not @grader.packing.open.has(carton)
-    and every _, rider in @grader.riders { rider.carton != carton }
-}
-
-// The node has replayed all that it knows to be committed.
-pub spec fn Controller.is_caught_up(self) -> Bool { @grader.applied == @replica.committed }
-
-// The commands fire the gate of each fruit that's due to drop within the next four cups.
-spec fn fires_all_due(commands: [Command], grader: Grader, position: Int) -> Bool {
-  every _, rider in grader.riders {
-    if rider.drop is some(drop) and position < drop.position <= position + 4 {
-      commands.has(:fire(Gate {
-        lane: rider.carton.lane,
-        position: drop.position,
-        choice: drop.choice,
-      }))
-    }
-  }
-}
-
-spec fn is_logged(log: [Entry], choice: Choice) -> Bool {
-  any entry in log { entry.choice == choice }
-}
-
-// The log has whatever a lane's reading says that this grader didn't know.
-spec fn has_lane_news(log: [Entry], grader: Grader, carton: Label, landed: [FruitId]) -> Bool {
-  (grader.packing.cartons.has(carton) or is_logged(log, :carton_ready(carton)))
-    and every id in landed { not grader.riders.has(id) or is_logged(log, :landed(id)) }
-}
-
-// A node that has just been elected has logged its takeover.
-spec fn Controller.has_taken_over(self) -> Bool {
-  @replica.log.last() == Entry { term: @replica.term, choice: :took_over(@replica.id, @position) }
-}
 
 // Starts a node from what's on its disk, and rebuilds the rest by replaying the log.
 pub fn Controller.boot(take replica: Replica, take rng: random.Rng, now: Duration) -> Controller {
@@ -257,11 +182,6 @@ fn Controller.choose(edit self, choice: Choice) {
   @replica.propose(choice)
   @send_at = @now
   @catch_up()  // A lone node is its own majority.
-}
-
-// Each fruit that was riding still is, unless the log has its landing.
-spec fn keeps_riders(now: Grader, was: Grader, log: [Entry]) -> Bool {
-  every id, _ in was.riders { now.riders.has(id) or is_logged(log, :landed(id)) }
 }
 
 fn Controller.catch_up(edit self) {
