@@ -36,7 +36,7 @@ pub type Controller {
 
 // Starts a node from what's on its disk, and rebuilds the rest by replaying the log.
 pub fn Controller.boot(take replica: Replica, take rng: random.Rng, now: Duration) -> Controller {
-  claim result.is_caught_up()
+  claim result.is_caught_up() and identical(after_restart(old replica), result.replica)
 
   replica.restart()
   var controller = Controller { replica, rng, now }
@@ -49,6 +49,12 @@ pub fn Controller.boot(take replica: Replica, take rng: random.Rng, now: Duratio
 pub fn Controller.tick(edit self, now: Duration) -> List<Message> {
   claim if (old self).is_caught_up() { @is_caught_up() }
   claim if @replica.is_leader() and not (old @replica).is_leader() { @has_taken_over() }
+  claim has_only_proposed(@replica, old @replica, none)
+    or (after_standing(old @replica) is some(candidate)
+      and has_only_proposed(@replica, candidate, none))
+  claim every message in result {
+    message.to < @replica.nodes and @replica.message_for(message.to) == message
+  }
 
   @now = now
   if @replica.is_leader() {
@@ -72,6 +78,9 @@ pub fn Controller.tick(edit self, now: Duration) -> List<Message> {
 pub fn Controller.receive(edit self, message: Message) -> Message? {
   claim @is_caught_up()
   claim if @replica.is_leader() and not (old @replica).is_leader() { @has_taken_over() }
+  claim after_receiving(old @replica, message) is some((informed, reply))
+    and reply == result
+    and has_only_proposed(@replica, informed, none)
 
   was_leader = @replica.is_leader()
   reply = @replica.receive(message)
@@ -107,6 +116,7 @@ pub fn Controller.sense(edit self, reading: Reading) -> List<Command> {
   }
 
   claim if (old self).is_caught_up() { @is_caught_up() }
+  claim has_only_proposed(@replica, old @replica, reading)
 
   if reading is :belt_at(position) { @position = max(@position, position) }
   if not @replica.is_leader() { return [] }
@@ -142,11 +152,13 @@ fn Controller.gates_due(self) -> List<Command> {
 fn Controller.log_lane_news(edit self, carton: Label, landed: [FruitId]) {
   claim has_lane_news(@replica.log, old @grader, carton, landed)
   claim if (old self).is_caught_up() { @is_caught_up() }
+  claim has_only_proposed(@replica, old @replica, Reading.lane(carton, landed))
 
   if not @grader.packing.cartons.has(carton) { @choose(:carton_ready(carton)) }
   for at, id in landed {
     invariant has_lane_news(@replica.log, old @grader, carton, landed[..at])
     invariant keeps_riders(@grader, old @grader, @replica.log)
+    invariant has_only_proposed(@replica, old @replica, Reading.lane(carton, landed))
 
     if @grader.riders.has(id) { @choose(:landed(id)) }
   }
@@ -155,6 +167,8 @@ fn Controller.log_lane_news(edit self, carton: Label, landed: [FruitId]) {
 fn Controller.run_idle_timers(edit self) {
   expired = @idle_at.filter_map((carton, due) => if due <= @now { carton } else { none })
   for carton in expired {
+    invariant has_only_proposed(@replica, old @replica, none)
+
     @idle_at[carton] = @now + idle_timeout
     @choose(:carton_idle(carton))
   }
@@ -178,8 +192,16 @@ fn Controller.take_over(edit self) { @choose(:took_over(@replica.id, @position))
 fn Controller.choose(edit self, choice: Choice) {
   claim @replica.log == old @replica.log + [Entry { term: @replica.term, choice }]
   claim @is_caught_up() and keeps_riders(@grader, old @grader, @replica.log)
+  claim every was: Replica {
+    every reading: Reading? {
+      if has_only_proposed(old @replica, was, reading) and is_founded(choice, reading) {
+        has_only_proposed(@replica, was, reading)
+      }
+    }
+  }
 
   @replica.propose(choice)
+  proof one_more_proposal(@replica, old @replica, choice)
   @send_at = @now
   @catch_up()  // A lone node is its own majority.
 }

@@ -82,3 +82,72 @@ spec fn Controller.has_taken_over(self) -> Bool {
 spec fn keeps_riders(now: Grader, was: Grader, log: [Entry]) -> Bool {
   every id, _ in was.riders { now.riders.has(id) or is_logged(log, :landed(id)) }
 }
+
+// A replica's steps as functions, so that a claim can say which ones a controller took. As with
+// `after`, each result is optional.
+pub fn after_restart(take replica: Replica) -> Replica? {
+  replica.restart()
+  replica
+}
+
+pub fn after_standing(take replica: Replica) -> Replica? {
+  replica.stand()
+  replica
+}
+
+pub fn after_receiving(take replica: Replica, message: Message) -> (Replica, Message?)? {
+  reply = replica.receive(message)
+  (replica, reply)
+}
+
+pub fn after_proposing(take replica: Replica, choice: Choice) -> Replica? {
+  if not replica.is_leader() { return none }
+  replica.propose(choice)
+  replica
+}
+
+// The replica once it has proposed the choices that take it to this much of the log.
+pub spec fn extended(replica: Replica, log: [Entry], size: Int) -> Replica? {
+  if size <= replica.log.size { return replica }
+  after_proposing(try extended(replica, log, size - 1), (try log.get(size - 1)).choice)
+}
+
+// A choice only says something of the machine if this reading said it.
+pub spec fn is_founded(choice: Choice, reading: Reading?) -> Bool {
+  match choice {
+    :weighed(weighing) => reading is some(:weighed(heard)) and heard == weighing
+    :landed(id) => reading is some(:lane(_, landed)) and landed.has(id)
+    :carton_ready(label) => reading is some(:lane(carton, _)) and carton == label
+    :carton_idle(_) | :took_over(_, _) => true
+  }
+}
+
+// The replica has done nothing but propose choices, none of which was made up.
+pub spec fn has_only_proposed(now: Replica, was: Replica, reading: Reading?) -> Bool {
+  opaque
+  identical(extended(was, now.log, now.log.size), now)
+    and was.log.is_prefix_of(now.log)
+    and every at in was.log.size..now.log.size { is_founded(now.log[at].choice, reading) }
+}
+
+proof fn same_start_same_replica(replica: Replica, a: [Entry], b: [Entry], size: Int) {
+  require size <= a.size, a.is_prefix_of(b)
+  claim identical(extended(replica, a, size), extended(replica, b, size))
+}
+
+proof fn one_more_proposal(now: Replica, middle: Replica, choice: Choice) {
+  require identical(after_proposing(middle, choice), now)
+  claim every was: Replica {
+    every reading: Reading? {
+      if has_only_proposed(middle, was, reading) and is_founded(choice, reading) {
+        has_only_proposed(now, was, reading)
+      }
+    }
+  }
+
+  prove every was: Replica {
+    identical(extended(was, middle.log, middle.log.size), extended(was, now.log, middle.log.size))
+  } by {
+    same_start_same_replica(was, middle.log, now.log, middle.log.size)
+  }
+}

@@ -40,7 +40,8 @@ pub type Replica {
   pub readonly committed: Size = 0,
   pub readonly role: Role = :follower,
 }
-  claim @committed <= @log.size
+  claim @id < @nodes and @committed <= @log.size
+  claim if @role is :leader(progress) { progress.size == @nodes }
   // What's committed is never changed or taken back.
   claim every method {
     old @committed <= @committed and every i in 0..old @committed { @log[i] == (old @log)[i] }
