@@ -8,6 +8,7 @@ import ./belt { Position, distance_to_gate }
 import ./grader { Choice, Grader, calls_for }
 import ./packing { FruitId, Label }
 import ./replica { Entry, Message, Replica }
+import ./safety/link { state_of }
 import ./signals { Command, Gate, Reading }
 
 const heartbeat = 100ms

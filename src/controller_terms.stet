@@ -96,11 +96,20 @@ pub fn after_standing(take replica: Replica) -> Replica? {
 }
 
 pub fn after_receiving(take replica: Replica, message: Message) -> (Replica, Message?)? {
+  claim if result is some((now, reply)) and message.to == now.id {
+    link.is_received(state_of(now), state_of(old replica), message, reply)
+  }
+
   reply = replica.receive(message)
   (replica, reply)
 }
 
 pub fn after_proposing(take replica: Replica, choice: Choice) -> Replica? {
+  claim if result is some(now) {
+    was = link.with_entry(state_of(old replica), Entry { term: now.term, choice })
+    link.is_ack_counted(state_of(now), was, now.id, now.log.size)
+  }
+
   if not replica.is_leader() { return none }
   replica.propose(choice)
   replica
