@@ -19,6 +19,12 @@ pub spec fn Machine.cartons(self) -> [PackedCarton] {
   @shipped + @chutes.map(chute => chute.carton)
 }
 
+pub spec fn Machine.is_unused(self) -> Bool {
+  @armed.is_empty()
+    and @spilled.is_empty()
+    and every carton in @cartons() { carton.label.number == 1 and carton.fruit.is_empty() }
+}
+
 // What's now in the cup that crosses the scale when the belt is at this position.
 pub spec fn Machine.in_cup(self, position: Int) -> Fruit? { @cups[position.floor_mod(@cups.size)] }
 
