@@ -48,14 +48,8 @@ pub fn Controller.boot(take replica: Replica, take rng: random.Rng, now: Duratio
 
 // Runs the timers, and returns the messages that are due.
 pub fn Controller.tick(edit self, now: Duration) -> List<Message> {
-  claim if (old self).is_caught_up() { @is_caught_up() }
   claim if @replica.is_leader() and not (old @replica).is_leader() { @has_taken_over() }
-  claim has_only_proposed(@replica, old @replica, none)
-    or (after_standing(old @replica) is some(candidate)
-      and has_only_proposed(@replica, candidate, none))
-  claim every message in result {
-    message.to < @replica.nodes and @replica.message_for(message.to) == message
-  }
+  claim @has_ticked(old self, result)
 
   @now = now
   if @replica.is_leader() {
@@ -65,10 +59,14 @@ pub fn Controller.tick(edit self, now: Duration) -> List<Message> {
     @stand()
   }
 
+  prove @has_ticked(old self, [])  // This keeps the proof quick.
   if now < @send_at { return [] }
   @send_at = now + heartbeat
   var messages = List<Message>()
   for peer in 0..@replica.nodes {
+    // So does this.
+    invariant every message in messages { link.is_announcement(state_of(@replica), message) }
+
     if @replica.message_for(peer) is some(message) { messages.push(message) }
   }
 
@@ -77,11 +75,8 @@ pub fn Controller.tick(edit self, now: Duration) -> List<Message> {
 
 // Handles another node's message, and returns the reply.
 pub fn Controller.receive(edit self, message: Message) -> Message? {
-  claim @is_caught_up()
   claim if @replica.is_leader() and not (old @replica).is_leader() { @has_taken_over() }
-  claim after_receiving(old @replica, message) is some((informed, reply))
-    and reply == result
-    and has_only_proposed(@replica, informed, none)
+  claim @has_received(old self, message, result)
 
   was_leader = @replica.is_leader()
   reply = @replica.receive(message)
@@ -93,12 +88,7 @@ pub fn Controller.receive(edit self, message: Message) -> Message? {
 
 // Handles a sensor's reading, and returns the commands for the machine.
 pub fn Controller.sense(edit self, reading: Reading) -> List<Command> {
-  claim every command in result {
-    match command {
-      :fire(gate) => @may_fire(gate)
-      :eject(carton) => @may_eject(carton)
-    }
-  }
+  claim every command in result { @may_send(command) }
 
   // The leader acts on every reading.
   claim if (old @replica).is_leader() {
@@ -116,8 +106,7 @@ pub fn Controller.sense(edit self, reading: Reading) -> List<Command> {
     }
   }
 
-  claim if (old self).is_caught_up() { @is_caught_up() }
-  claim has_only_proposed(@replica, old @replica, reading)
+  claim @has_sensed(old self, reading)
 
   if reading is :belt_at(position) { @position = max(@position, position) }
   if not @replica.is_leader() { return [] }

@@ -47,6 +47,13 @@ spec fn Controller.may_eject(self, carton: Label) -> Bool {
     and every _, rider in @grader.riders { rider.carton != carton }
 }
 
+pub spec fn Controller.may_send(self, command: Command) -> Bool {
+  match command {
+    :fire(gate) => @may_fire(gate)
+    :eject(carton) => @may_eject(carton)
+  }
+}
+
 // The node has replayed all that it knows to be committed.
 pub spec fn Controller.is_caught_up(self) -> Bool { @grader.applied == @replica.committed }
 
@@ -137,6 +144,33 @@ pub spec fn has_only_proposed(now: Replica, was: Replica, reading: Reading?) -> 
   identical(extended(was, now.log, now.log.size), now)
     and was.log.is_prefix_of(now.log)
     and every at in was.log.size..now.log.size { is_founded(now.log[at].choice, reading) }
+}
+
+// Its timers may have had the replica stand and propose, and it only sends what the replica says.
+pub spec fn Controller.has_ticked(self, was: Controller, messages: [Message]) -> Bool {
+  (@is_caught_up() or not was.is_caught_up())
+    and (has_only_proposed(@replica, was.replica, none)
+      or (after_standing(was.replica) is some(candidate)
+        and has_only_proposed(@replica, candidate, none)))
+    and every message in messages { link.is_announcement(state_of(@replica), message) }
+}
+
+// It handed the message to the replica, and passed on the reply.
+pub spec fn Controller.has_received(
+  self,
+  was: Controller,
+  message: Message,
+  reply: Message?,
+) -> Bool {
+  @is_caught_up()
+    and after_receiving(was.replica, message) is some((informed, answer))
+    and answer == reply
+    and has_only_proposed(@replica, informed, none)
+}
+
+// It logged no more than the reading said.
+pub spec fn Controller.has_sensed(self, was: Controller, reading: Reading) -> Bool {
+  (@is_caught_up() or not was.is_caught_up()) and has_only_proposed(@replica, was.replica, reading)
 }
 
 proof fn same_start_same_replica(replica: Replica, a: [Entry], b: [Entry], size: Int) {

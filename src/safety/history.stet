@@ -1,7 +1,11 @@
 // What holds all through a real shift, of its machine, its nodes and its packets together.
-import ../controller { Controller, after_restart }
+part turns
+
+import ../controller {
+  Controller, after_receiving, after_restart, after_standing, has_only_proposed,
+}
 import ../replica { Message, NodeId, Replica }
-import ../signals { Command }
+import ../signals { Command, Reading }
 import ../simulation/machine { Machine }
 import ../simulation/network { Packet }
 import ../simulation/shift { Node }
