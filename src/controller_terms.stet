@@ -150,7 +150,8 @@ pub spec fn has_only_proposed(now: Replica, was: Replica, reading: Reading?) -> 
 pub spec fn Controller.has_ticked(self, was: Controller, messages: [Message]) -> Bool {
   (@is_caught_up() or not was.is_caught_up())
     and (has_only_proposed(@replica, was.replica, none)
-      or (after_standing(was.replica) is some(candidate)
+      or (after_standing(was.replica) returns _
+        and after_standing(was.replica) is some(candidate)
         and has_only_proposed(@replica, candidate, none)))
     and every message in messages { link.is_announcement(state_of(@replica), message) }
 }
@@ -163,6 +164,7 @@ pub spec fn Controller.has_received(
   reply: Message?,
 ) -> Bool {
   @is_caught_up()
+    and after_receiving(was.replica, message) returns _
     and after_receiving(was.replica, message) is some((informed, answer))
     and answer == reply
     and has_only_proposed(@replica, informed, none)

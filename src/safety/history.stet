@@ -69,16 +69,17 @@ pub spec fn keeps_packets(now: History, machine: Machine, was: History, before: 
   }
 }
 
-pub spec fn at_start(machine: Machine, nodes: [Node], first: Controller) -> History {
+pub spec fn at_start(machine: Machine, nodes: [Node]) -> History {
   opaque
 
-  require machine.is_unused(), first.replica.log.is_empty()
+  require machine.is_unused(), nodes.size > 0
   require every id, node in nodes {
     node is :running(controller) and is_blank(controller.replica, id, nodes.size)
   }
 
   claim holds(result, machine, nodes)
 
+  :running(first) = nodes[0] else never
   History { world: model.at_start(Size(nodes.size)), furthest: first }
 }
 
@@ -204,9 +205,10 @@ pub spec fn restart(
   opaque
 
   require holds(history, machine, were), is_turn_of(id, nodes, were)
-  require nodes[id] is :running(node)
+  require nodes.get(id) is some(:running(node))
     and node.is_caught_up()
-    and identical(after_restart(disk_of(were[id])), node.replica)
+    and were.get(id) is some(was)
+    and identical(after_restart(disk_of(was)), node.replica)
   claim holds(result, machine, nodes) and keeps_packets(result, machine, history, machine)
 
   :running(node) = nodes[id] else return history

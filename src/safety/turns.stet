@@ -45,8 +45,8 @@ pub spec fn tick(
   opaque
 
   require holds(history, machine, were), is_turn_of(id, nodes, were)
-  require were[id] is :running(was)
-    and nodes[id] is :running(node)
+  require were.get(id) is some(:running(was))
+    and nodes.get(id) is some(:running(node))
     and node.has_ticked(was, messages)
   claim holds(result, machine, nodes) and keeps_packets(result, machine, history, machine)
   claim every message in messages { is_genuine(result, machine, :message(message)) }
@@ -85,8 +85,8 @@ pub spec fn receive(
 
   require holds(history, machine, were), is_turn_of(message.to, nodes, were)
   require is_genuine(history, machine, :message(message))
-  require were[message.to] is :running(was)
-    and nodes[message.to] is :running(node)
+  require were.get(message.to) is some(:running(was))
+    and nodes.get(message.to) is some(:running(node))
     and node.has_received(was, message, reply)
   claim holds(result, machine, nodes) and keeps_packets(result, machine, history, machine)
   claim if reply is some(answer) { is_genuine(result, machine, :message(answer)) }
@@ -114,8 +114,8 @@ pub spec fn sense(
 
   require holds(history, machine, were), is_turn_of(id, nodes, were)
   require is_genuine(history, machine, :reading(id, reading))
-  require were[id] is :running(was)
-    and nodes[id] is :running(node)
+  require were.get(id) is some(:running(was))
+    and nodes.get(id) is some(:running(node))
     and node.has_sensed(was, reading)
     and every command in commands { node.may_send(command) }
   claim holds(result, machine, nodes) and keeps_packets(result, machine, history, machine)

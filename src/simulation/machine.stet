@@ -46,6 +46,8 @@ pub type Machine {
   }
 
 pub fn Machine.new(take crop: List<Grams>, lanes: Lane, take rng: random.Rng) -> Machine {
+  claim result.is_unused()
+
   var chutes = List<Chute>()
   for lane in 1..=lanes {
     chutes.push(Chute { carton: PackedCarton { label: Label { lane, number: 1 } }, ready_at: 0 })

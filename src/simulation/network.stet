@@ -17,11 +17,16 @@ data InFlight { arrives_at: Duration, packet: Packet }
 
 pub type Network { loss: Percent, rng: random.Rng, in_flight: Heap<InFlight> = Heap() }
 
+// The packets that are on their way.
+pub spec fn Network.packets(self) -> [Packet] { @in_flight.items().map(each => each.packet) }
+
 pub fn Network.new(loss: Percent, take rng: random.Rng) -> Network { Network { loss, rng } }
 
 fn arrives_before(a: InFlight, b: InFlight) -> Bool { a.arrives_at < b.arrives_at }
 
 pub fn Network.send(edit self, take packet: Packet, now: Duration) {
+  claim every each in @packets() { (old self).packets().has(each) or each == old packet }
+
   if @happens(@loss) { return }
   if @happens(percent_repeated) { @launch(packet, now) }
   @launch(packet, now)
@@ -29,6 +34,10 @@ pub fn Network.send(edit self, take packet: Packet, now: Duration) {
 
 // Returns the next packet that has arrived by now.
 pub fn Network.receive(edit self, now: Duration) -> Packet? {
+  // No packet is made up or changed.
+  claim if result is some(packet) { (old self).packets().has(packet) }
+  claim every each in @packets() { (old self).packets().has(each) }
+
   next = try @in_flight.peek()
   if next.arrives_at > now { return none }
   @in_flight.pop(arrives_before)?.packet

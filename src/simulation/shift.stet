@@ -2,11 +2,12 @@
 import cli
 import random
 import ../belt { time_per_cup }
-import ../controller { Controller }
+import ../controller { Controller, after_restart }
 import ../grader { Grader, Takeover }
 import ../packing { Lane }
 import ../replica { Message, NodeId, Replica }
-import ../signals { Gate, Reading }
+import ../safety/history { History, is_genuine }
+import ../signals { Command, Gate, Reading }
 import ../sizes { Grams }
 import ./audit { Violation }
 import ./faults { Fault, Planned }
@@ -69,7 +70,11 @@ pub type Shift {
   takeovers_seen: Size = 0,
   progress: Int = 0,
   progressed_at: Duration = 0s,
+  pub readonly history: ProofOnly<History>,
 }
+  // safety/promises.stet says what follows from these.
+  claim history.holds(@history, @machine, @nodes)
+  claim every packet in @network.packets() { is_genuine(@history, @machine, packet) }
 
 pub fn Shift.new(plan: Plan) -> Shift {
   var rng = random.new(plan.seed)
@@ -81,10 +86,24 @@ pub fn Shift.new(plan: Plan) -> Shift {
     faults.schedule(plan.fruit, plan.crashes, plan.partitions, plan.blackouts, edit rng)
   cut_off_until = List.filled(plan.nodes, 0s)
   compare_at = List.filled(plan.nodes, 0s)
-  Shift { plan, machine, nodes, network, rng, faults_to_come, cut_off_until, compare_at }
+  Shift {
+    plan,
+    machine,
+    nodes,
+    network,
+    rng,
+    faults_to_come,
+    cut_off_until,
+    compare_at,
+    history: proof_only(history.at_start(machine, nodes)),
+  }
 }
 
 fn boot(take disk: Replica, edit rng: random.Rng, now: Duration) -> Node {
+  claim result is :running(node)
+    and node.is_caught_up()
+    and identical(after_restart(old disk), node.replica)
+
   :running(Controller.boot(disk, random.new(rng.next()), now))
 }
 
@@ -119,7 +138,7 @@ fn Shift.step(edit self) {
     match packet {
       :message(message) => @deliver_message(message)
       :reading(to, reading) => @deliver_reading(to, reading)
-      :command(command) => @machine.obey(command)
+      :command(command) => @deliver_command(command)
     }
   }
 
@@ -137,7 +156,9 @@ fn Shift.step(edit self) {
 }
 
 fn Shift.advance_belt(edit self) {
-  for reading in @machine.advance() {
+  readings = @machine.advance()
+  proof history.advance(@history, @machine, old @machine, @nodes)
+  for reading in readings {
     for to in 0..@nodes.size { @network.send(:reading(to, reading), @now) }
   }
 
@@ -147,29 +168,47 @@ fn Shift.advance_belt(edit self) {
 
 fn Shift.tick(edit self, id: NodeId) {
   match edit @nodes[id] {
-    :running(controller) => for message in take controller.tick(@now) {
-      @network.send(:message(message), @now)
+    :running(controller) => {
+      messages = controller.tick(@now)
+      @history = proof_only(history.tick(@history, @machine, @nodes, old @nodes, id, messages))
+      for message in take messages { @network.send(:message(message), @now) }
     }
     :down(disk, until) => if @now >= until {
       @nodes[id] = boot(copy disk, edit @rng, @now)
+      @history = proof_only(history.restart(@history, @machine, @nodes, old @nodes, id))
       @events.push((@now, :restarted(id)))
     }
   }
 }
 
 fn Shift.deliver_message(edit self, message: Message) {
+  proved require is_genuine(@history, @machine, :message(message))
+
   if @is_cut_off(message.from) != @is_cut_off(message.to) { return }
   :running(controller) = edit @nodes[message.to] else return
-  if controller.receive(message) is some(reply) { @network.send(:message(reply), @now) }
+  reply = controller.receive(message)
+  @history = proof_only(history.receive(@history, @machine, @nodes, old @nodes, message, reply))
+  if take reply is some(answer) { @network.send(:message(answer), @now) }
 }
 
 fn Shift.deliver_reading(edit self, to: NodeId, reading: Reading) {
+  proved require is_genuine(@history, @machine, :reading(to, reading))
+
   :running(controller) = edit @nodes[to] else return
   commands = controller.sense(reading)
+  @history =
+    proof_only(history.sense(@history, @machine, @nodes, old @nodes, to, reading, commands))
   for command in commands {
     if command is :fire(gate) { @audit_gate(gate) }
     @network.send(:command(command), @now)
   }
+}
+
+fn Shift.deliver_command(edit self, command: Command) {
+  proved require is_genuine(@history, @machine, :command(command))
+
+  @machine.obey(command)
+  proof history.obey(@history, @machine, old @machine, @nodes, command)
 }
 
 // A leader only commits up to an entry of its own term. So the newest takeover in any node's replay
@@ -218,6 +257,7 @@ fn Shift.strike(edit self, fault: Fault, leader: NodeId) {
 fn Shift.crash(edit self, id: NodeId) {
   @audit_state(id)  // The crash would wipe out any difference.
   @nodes[id] = :down(@nodes[id].replica(), @now + faults.outage(edit @rng))
+  proof history.crash(@history, @machine, @nodes, old @nodes, id)
   @events.push((@now, :crashed(id)))
 }
 
