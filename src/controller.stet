@@ -8,7 +8,8 @@ import ./belt { Position, distance_to_gate }
 import ./grader { Choice, Grader, calls_for }
 import ./packing { FruitId, Label }
 import ./replica { Entry, Message, Replica }
-import ./safety/link { state_of }
+import ./safety/controllers { before_takeover, has_proposed, has_stood }
+import ./safety/link { State, state_of }
 import ./signals { Command, Gate, Reading }
 
 const heartbeat = 100ms
@@ -37,7 +38,7 @@ pub type Controller {
 
 // Starts a node from what's on its disk, and rebuilds the rest by replaying the log.
 pub fn Controller.boot(take replica: Replica, take rng: random.Rng, now: Duration) -> Controller {
-  claim result.is_caught_up() and identical(after_restart(old replica), result.replica)
+  claim result.has_booted(old replica)
 
   replica.restart()
   var controller = Controller { replica, rng, now }
@@ -76,7 +77,7 @@ pub fn Controller.tick(edit self, now: Duration) -> List<Message> {
 // Handles another node's message, and returns the reply.
 pub fn Controller.receive(edit self, message: Message) -> Message? {
   claim if @replica.is_leader() and not (old @replica).is_leader() { @has_taken_over() }
-  claim @has_received(old self, message, result)
+  claim if message.to == @replica.id { @has_received(old self, message, result) }
 
   was_leader = @replica.is_leader()
   reply = @replica.receive(message)
@@ -142,13 +143,13 @@ fn Controller.gates_due(self) -> List<Command> {
 fn Controller.log_lane_news(edit self, carton: Label, landed: [FruitId]) {
   claim has_lane_news(@replica.log, old @grader, carton, landed)
   claim if (old self).is_caught_up() { @is_caught_up() }
-  claim has_only_proposed(@replica, old @replica, Reading.lane(carton, landed))
+  claim has_only_proposed(@replica, state_of(old @replica), Reading.lane(carton, landed))
 
   if not @grader.packing.cartons.has(carton) { @choose(:carton_ready(carton)) }
   for at, id in landed {
     invariant has_lane_news(@replica.log, old @grader, carton, landed[..at])
     invariant keeps_riders(@grader, old @grader, @replica.log)
-    invariant has_only_proposed(@replica, old @replica, Reading.lane(carton, landed))
+    invariant has_only_proposed(@replica, state_of(old @replica), Reading.lane(carton, landed))
 
     if @grader.riders.has(id) { @choose(:landed(id)) }
   }
@@ -157,7 +158,7 @@ fn Controller.log_lane_news(edit self, carton: Label, landed: [FruitId]) {
 fn Controller.run_idle_timers(edit self) {
   expired = @idle_at.filter_map((carton, due) => if due <= @now { carton } else { none })
   for carton in expired {
-    invariant has_only_proposed(@replica, old @replica, none)
+    invariant has_only_proposed(@replica, state_of(old @replica), none)
 
     @idle_at[carton] = @now + idle_timeout
     @choose(:carton_idle(carton))
@@ -182,16 +183,9 @@ fn Controller.take_over(edit self) { @choose(:took_over(@replica.id, @position))
 fn Controller.choose(edit self, choice: Choice) {
   claim @replica.log == old @replica.log + [Entry { term: @replica.term, choice }]
   claim @is_caught_up() and keeps_riders(@grader, old @grader, @replica.log)
-  claim every was: Replica {
-    every reading: Reading? {
-      if has_only_proposed(old @replica, was, reading) and is_founded(choice, reading) {
-        has_only_proposed(@replica, was, reading)
-      }
-    }
-  }
+  claim has_proposed(state_of(@replica), state_of(old @replica))
 
   @replica.propose(choice)
-  proof one_more_proposal(@replica, old @replica, choice)
   @send_at = @now
   @catch_up()  // A lone node is its own majority.
 }

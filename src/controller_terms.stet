@@ -90,44 +90,6 @@ spec fn keeps_riders(now: Grader, was: Grader, log: [Entry]) -> Bool {
   every id, _ in was.riders { now.riders.has(id) or is_logged(log, :landed(id)) }
 }
 
-// A replica's steps as functions, so that a claim can say which ones a controller took. As with
-// `after`, each result is optional.
-pub fn after_restart(take replica: Replica) -> Replica? {
-  replica.restart()
-  replica
-}
-
-pub fn after_standing(take replica: Replica) -> Replica? {
-  replica.stand()
-  replica
-}
-
-pub fn after_receiving(take replica: Replica, message: Message) -> (Replica, Message?)? {
-  claim if result is some((now, reply)) and message.to == now.id {
-    link.is_received(state_of(now), state_of(old replica), message, reply)
-  }
-
-  reply = replica.receive(message)
-  (replica, reply)
-}
-
-pub fn after_proposing(take replica: Replica, choice: Choice) -> Replica? {
-  claim if result is some(now) {
-    was = link.with_entry(state_of(old replica), Entry { term: now.term, choice })
-    link.is_ack_counted(state_of(now), was, now.id, now.log.size)
-  }
-
-  if not replica.is_leader() { return none }
-  replica.propose(choice)
-  replica
-}
-
-// The replica once it has proposed the choices that take it to this much of the log.
-pub spec fn extended(replica: Replica, log: [Entry], size: Int) -> Replica? {
-  if size <= replica.log.size { return replica }
-  after_proposing(try extended(replica, log, size - 1), (try log.get(size - 1)).choice)
-}
-
 // A choice only says something of the machine if this reading said it.
 pub spec fn is_founded(choice: Choice, reading: Reading?) -> Bool {
   match choice {
@@ -139,19 +101,22 @@ pub spec fn is_founded(choice: Choice, reading: Reading?) -> Bool {
 }
 
 // The replica has done nothing but propose choices, none of which was made up.
-pub spec fn has_only_proposed(now: Replica, was: Replica, reading: Reading?) -> Bool {
-  opaque
-  identical(extended(was, now.log, now.log.size), now)
-    and was.log.is_prefix_of(now.log)
-    and every at in was.log.size..now.log.size { is_founded(now.log[at].choice, reading) }
+pub spec fn has_only_proposed(now: Replica, was: State, reading: Reading?) -> Bool {
+  has_proposed(state_of(now), was)
+    and every entry in now.log { was.log.has(entry) or is_founded(entry.choice, reading) }
+}
+
+// The node has forgotten its role, and nothing else.
+pub spec fn Controller.has_booted(self, disk: Replica) -> Bool {
+  @is_caught_up() and identical(state_of(@replica), link.as_follower(state_of(disk), disk.term))
 }
 
 // Its timers may have had the replica stand and propose, and it only sends what the replica says.
 pub spec fn Controller.has_ticked(self, was: Controller, messages: [Message]) -> Bool {
+  candidate = before_takeover(state_of(@replica), state_of(was.replica))
   (@is_caught_up() or not was.is_caught_up())
-    and (has_only_proposed(@replica, was.replica, none)
-      or (after_standing(was.replica) returns _
-        and after_standing(was.replica) is some(candidate)
+    and (has_only_proposed(@replica, state_of(was.replica), none)
+      or (has_stood(candidate, state_of(was.replica))
         and has_only_proposed(@replica, candidate, none)))
     and every message in messages { link.is_announcement(state_of(@replica), message) }
 }
@@ -163,36 +128,14 @@ pub spec fn Controller.has_received(
   message: Message,
   reply: Message?,
 ) -> Bool {
+  informed = before_takeover(state_of(@replica), state_of(was.replica))
   @is_caught_up()
-    and after_receiving(was.replica, message) returns _
-    and after_receiving(was.replica, message) is some((informed, answer))
-    and answer == reply
+    and link.is_received(informed, state_of(was.replica), message, reply)
     and has_only_proposed(@replica, informed, none)
 }
 
 // It logged no more than the reading said.
 pub spec fn Controller.has_sensed(self, was: Controller, reading: Reading) -> Bool {
-  (@is_caught_up() or not was.is_caught_up()) and has_only_proposed(@replica, was.replica, reading)
-}
-
-proof fn same_start_same_replica(replica: Replica, a: [Entry], b: [Entry], size: Int) {
-  require size <= a.size, a.is_prefix_of(b)
-  claim identical(extended(replica, a, size), extended(replica, b, size))
-}
-
-proof fn one_more_proposal(now: Replica, middle: Replica, choice: Choice) {
-  require identical(after_proposing(middle, choice), now)
-  claim every was: Replica {
-    every reading: Reading? {
-      if has_only_proposed(middle, was, reading) and is_founded(choice, reading) {
-        has_only_proposed(now, was, reading)
-      }
-    }
-  }
-
-  prove every was: Replica {
-    identical(extended(was, middle.log, middle.log.size), extended(was, now.log, middle.log.size))
-  } by {
-    same_start_same_replica(was, middle.log, now.log, middle.log.size)
-  }
+  (@is_caught_up() or not was.is_caught_up())
+    and has_only_proposed(@replica, state_of(was.replica), reading)
 }

@@ -1,6 +1,8 @@
 // The rules by which nodes agree on one log of choices. They're Raft's, without its timers, which
 // belong to the caller. Any message may be lost, repeated or delayed.
 import ./grader { Choice }
+import ./safety/controllers { has_proposed }
+import ./safety/link { state_of }
 
 pub type NodeId = Size
 pub type Term = Size
@@ -79,6 +81,7 @@ pub fn Replica.stand(edit self) {
 // Adds a choice to the leader's log. It may be acted on once `committed` has passed it.
 pub fn Replica.propose(edit self, choice: Choice) {
   require @is_leader()
+  claim has_proposed(state_of(self), state_of(old self))
 
   @log.push(Entry { term: @term, choice })
   @count_stored(@id, @log.size)

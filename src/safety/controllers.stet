@@ -1,81 +1,101 @@
-// For each call of a controller, the steps that the model takes along with its replica.
-import ../controller { after_proposing, after_receiving, after_restart, after_standing, extended }
-import ../replica { Entry, Message, Replica }
-import ./link { is_move, is_truthful, represents, state_of }
-import ./model { World, is_sound }
+// What each call of a controller does to its replica, and the steps that the model takes with it.
+import ../replica { Entry, Progress }
+import ./link { State, as_candidate, is_ack_counted, is_move, represents }
+import ./model { World, acked, is_sound }
+
+// The replica has only added entries as a leader, if any, and counted its own copy of them.
+pub spec fn has_proposed(now: State, was: State) -> Bool {
+  opaque
+  identical(now, was)
+    or (was.role is :leader(before)
+      and now.role is :leader(progress)
+      and was.log.is_prefix_of(now.log)
+      and was.log.size < now.log.size <= Size.max_items()
+      and (every at in was.log.size..now.log.size { now.log[at].term == was.term })
+      and is_ack_counted(now, State { ..was, log: now.log }, was.id, Size(now.log.size))
+      and every at, each in progress { each.stored >= before[at].stored })
+}
+
+pub proof fn proposals_add_up(last: State, middle: State, first: State) {
+  about has_proposed(last, middle), has_proposed(middle, first)
+
+  require has_proposed(last, middle), has_proposed(middle, first)
+
+  claim has_proposed(last, first)
+
+  if last.role is :leader(progress) and middle.role is :leader(before) {
+    prove progress.count(each => each.stored >= middle.committed)
+      >= before.count(each => each.stored >= middle.committed)
+  }
+}
+
+// If a replica has won an election since it was `was`, this is how it stood before it proposed
+// anything. Otherwise it's how it stands now.
+pub spec fn before_takeover(now: State, was: State) -> State {
+  if was.role is :leader(_) or now.role is not :leader(_) { return now }
+  progress = List.filled(now.nodes, Progress { stored: 0, next: 0 })
+  State { ..now, log: was.log, committed: was.committed, role: :leader(progress) }
+}
+
+pub spec fn has_stood(now: State, was: State) -> Bool {
+  was.term < Size.largest()
+    and was.nodes <= Size.max_items()
+    and link.is_vote_counted(now, as_candidate(was, List.filled(was.nodes, false)), was.id)
+}
 
 // The model has moved on soundly, and still describes this replica.
-pub spec fn is_step(after: World, before: World, replica: Replica) -> Bool {
-  is_move(after, before, replica.id) and represents(after, state_of(replica))
+pub spec fn is_step(after: World, before: World, state: State) -> Bool {
+  is_move(after, before, state.id) and represents(after, state)
 }
 
-pub spec fn restart(world: World, was: Replica, now: Replica) -> World {
+pub spec fn stand(world: World, was: State, now: State) -> World {
   opaque
 
-  require is_sound(world), represents(world, state_of(was)), identical(after_restart(was), now)
-  claim is_step(result, world, now) and now.id == was.id
-
-  link.step_down(world, state_of(was), was.term)
-}
-
-pub spec fn stand(world: World, was: Replica, now: Replica) -> World {
-  opaque
-
-  require is_sound(world), represents(world, state_of(was)), identical(after_standing(was), now)
+  require is_sound(world), represents(world, was), has_stood(now, was)
   claim is_step(result, world, now) and now.id == was.id
 
   no_votes = List.filled(was.nodes, false)
-  running = link.stand(world, state_of(was), no_votes)
-  after =
-    link.count_vote(running, link.as_candidate(state_of(was), no_votes), state_of(now), was.id)
+  running = link.stand(world, was, no_votes)
+  after = link.count_vote(running, as_candidate(was, no_votes), now, was.id)
   proof link.two_moves(after, running, world, was.id)
   after
 }
 
-pub spec fn receive(
-  world: World,
-  was: Replica,
-  now: Replica,
-  message: Message,
-  reply: Message?,
-) -> World {
+// The leader adds these entries one by one, and hasn't counted them yet.
+spec fn add_entries(world: World, was: State, entries: [Entry]) -> World {
   opaque
 
-  require is_sound(world), represents(world, state_of(was))
-  require is_truthful(world, message), message.to == was.id
-  require after_receiving(was, message) is some((informed, answer))
-    and identical(informed, now)
-    and answer == reply
-  claim is_step(result, world, now) and now.id == was.id
-  claim if reply is some(answer) { is_truthful(result, answer) }
+  decreases entries.size
 
-  link.receive(world, state_of(was), state_of(now), message, reply)
+  require is_sound(world), represents(world, was), was.role is :leader(_)
+  require was.log.size + entries.size <= Size.max_items()
+  require every entry in entries { entry.term == was.term }
+  claim is_step(result, world, State { ..was, log: was.log + entries })
+  claim entries.is_empty() or acked(result.nodes[was.id], was.term) >= was.log.size + entries.size
+
+  proof link.no_move(world, was.id)
+
+  last = entries.last() else return world
+  earlier = entries[..entries.size - 1]
+  before = add_entries(world, was, earlier)
+  after = link.propose(before, State { ..was, log: was.log + earlier }, last)
+  proof link.two_moves(after, before, world, was.id)
+  prove identical(was.log + earlier + [last], was.log + entries)
+  after
 }
 
-// The replica proposes each choice that takes it to this much of the log.
-pub spec fn propose(world: World, was: Replica, now: Replica, log: [Entry], size: Int) -> World {
+pub spec fn propose(world: World, was: State, now: State) -> World {
   opaque
 
-  decreases size
-
-  require is_sound(world),
-    represents(world, state_of(was)),
-    identical(extended(was, log, size), now)
+  require is_sound(world), represents(world, was), has_proposed(now, was)
   claim is_step(result, world, now) and now.id == was.id
 
   proof link.no_move(world, was.id)
 
-  if size <= was.log.size { return world }
-  middle = extended(was, log, size - 1) else return world
-  before = propose(world, was, middle, log, size - 1)
-  entry = Entry { term: middle.term, choice: log[size - 1].choice }
-  prove identical(after_proposing(middle, entry.choice), now)
-  after = link.propose(before, state_of(middle), entry)
-  proof {
-    stored = Size(middle.log.size + 1)
-    link.count_ack(after, link.with_entry(state_of(middle), entry), state_of(now), was.id, stored)
-    link.two_moves(after, before, world, was.id)
-  }
-
+  if identical(now, was) { return world }
+  entries = now.log[was.log.size..]
+  prove identical(was.log + entries, now.log)
+  after = add_entries(world, was, entries)
+  proof link.count_ack(after, State { ..was, log: now.log }, now, was.id, Size(now.log.size))
   after
 }

@@ -1,9 +1,7 @@
 // What holds all through a real shift, of its machine, its nodes and its packets together.
 part turns
 
-import ../controller {
-  Controller, after_receiving, after_restart, after_standing, has_only_proposed,
-}
+import ../controller { Controller, has_only_proposed }
 import ../replica { Message, NodeId, Replica }
 import ../signals { Command, Reading }
 import ../simulation/machine { Machine }
@@ -11,7 +9,7 @@ import ../simulation/network { Packet }
 import ../simulation/shift { Node }
 import ./cartons { are_facts, backs, is_ahead, matches }
 import ./controllers { is_step }
-import ./link { is_move, is_truthful, represents, state_of }
+import ./link { State, is_truthful, represents, state_of }
 import ./model { World, agree, is_decided, is_sound }
 
 // What the proof remembers: the model of the cluster, and a copy of the controller that has
@@ -161,7 +159,7 @@ spec fn with_move(
 
   require holds(history, machine, were), is_turn_of(node.replica.id, nodes, were)
   require nodes[node.replica.id] is :running(it) and identical(it, node)
-  require is_step(world, history.world, node.replica)
+  require is_step(world, history.world, state_of(node.replica))
   require node.is_caught_up(), are_facts(machine, node.replica.log)
   claim holds(result, machine, nodes) and keeps_packets(result, machine, history, machine)
   claim identical(result.world, world) and is_ahead(result.furthest, node)
@@ -206,12 +204,11 @@ pub spec fn restart(
 
   require holds(history, machine, were), is_turn_of(id, nodes, were)
   require nodes.get(id) is some(:running(node))
-    and node.is_caught_up()
     and were.get(id) is some(was)
-    and identical(after_restart(disk_of(was)), node.replica)
+    and node.has_booted(disk_of(was))
   claim holds(result, machine, nodes) and keeps_packets(result, machine, history, machine)
 
   :running(node) = nodes[id] else return history
-  world = controllers.restart(history.world, disk_of(were[id]), node.replica)
+  world = link.step_down(history.world, state_of(disk_of(were[id])), node.replica.term)
   with_move(history, world, machine, nodes, were, node)
 }

@@ -14,7 +14,7 @@ spec fn with_proposals(
   nodes: [Node],
   were: [Node],
   node: Controller,
-  middle: Replica,
+  middle: State,
   reading: Reading?,
 ) -> History {
   opaque
@@ -27,10 +27,9 @@ spec fn with_proposals(
   claim holds(result, machine, nodes) and keeps_packets(result, machine, history, machine)
   claim model.follows(result.world, world) and is_ahead(result.furthest, node)
 
-  log = node.replica.log
-  after = controllers.propose(world, middle, node.replica, log, log.size)
+  after = controllers.propose(world, middle, state_of(node.replica))
   proof link.two_moves(after, world, history.world, middle.id)
-  prove every entry in log { cartons.is_fact(machine, entry.choice) }
+  prove every entry in node.replica.log { cartons.is_fact(machine, entry.choice) }
   with_move(history, after, machine, nodes, were, node)
 }
 
@@ -52,10 +51,10 @@ pub spec fn tick(
   claim every message in messages { is_genuine(result, machine, :message(message)) }
 
   :running(node) = nodes[id] else return history
-  was = disk_of(were[id])
+  was = state_of(disk_of(were[id]))
   proof link.no_move(history.world, id)
   has_stood = not has_only_proposed(node.replica, was, none)
-  middle = (if has_stood { after_standing(was) } else { some(was) }) else return history
+  middle = if has_stood { controllers.before_takeover(state_of(node.replica), was) } else { was }
   world = if has_stood { controllers.stand(history.world, was, middle) } else { history.world }
   after = with_proposals(history, world, machine, nodes, were, node, middle, none)
   prove every message in messages { is_genuine(after, machine, :message(message)) } by {
@@ -92,9 +91,9 @@ pub spec fn receive(
   claim if reply is some(answer) { is_genuine(result, machine, :message(answer)) }
 
   :running(node) = nodes[message.to] else return history
-  was = disk_of(were[message.to])
-  (informed, _) = after_receiving(was, message) else return history
-  world = controllers.receive(history.world, was, informed, message, reply)
+  was = state_of(disk_of(were[message.to]))
+  informed = controllers.before_takeover(state_of(node.replica), was)
+  world = link.receive(history.world, was, informed, message, reply)
   prove are_facts(machine, informed.log)
   after = with_proposals(history, world, machine, nodes, were, node, informed, none)
   proof if reply is some(answer) { link.stays_truthful(after.world, world, answer) }
@@ -123,8 +122,16 @@ pub spec fn sense(
 
   :running(node) = nodes[id] else return history
   proof link.no_move(history.world, id)
-  after =
-    with_proposals(history, history.world, machine, nodes, were, node, disk_of(were[id]), reading)
+  after = with_proposals(
+    history,
+    history.world,
+    machine,
+    nodes,
+    were,
+    node,
+    state_of(disk_of(were[id])),
+    reading,
+  )
   proof cartons.hand_on(machine, after.furthest, node)
   prove every command in commands { backs(node, command) }
   after

@@ -2,7 +2,7 @@
 import cli
 import random
 import ../belt { time_per_cup }
-import ../controller { Controller, after_restart }
+import ../controller { Controller }
 import ../grader { Grader, Takeover }
 import ../packing { Lane }
 import ../replica { Message, NodeId, Replica }
@@ -100,9 +100,7 @@ pub fn Shift.new(plan: Plan) -> Shift {
 }
 
 fn boot(take disk: Replica, edit rng: random.Rng, now: Duration) -> Node {
-  claim result is :running(node)
-    and node.is_caught_up()
-    and identical(after_restart(old disk), node.replica)
+  claim result is :running(node) and node.has_booted(old disk)
 
   :running(Controller.boot(disk, random.new(rng.next()), now))
 }
