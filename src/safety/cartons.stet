@@ -47,7 +47,7 @@ proof fn facts_inform(machine: Machine, log: [Entry], count: Int) {
 }
 
 // No assignment has changed, and no carton has opened again.
-spec fn carries_on(now: Grader, was: Grader) -> Bool {
+pub spec fn carries_on(now: Grader, was: Grader) -> Bool {
   (every id, label in was.packing.assigned { now.packing.assigned.get(id) == label })
     and every label: Label {
       not was.packing.is_closed(label) or now.packing.is_closed(label)
@@ -98,6 +98,7 @@ pub spec fn matches(machine: Machine, node: Controller) -> Bool {
 // A node that's further on backs all that an earlier one did.
 pub proof fn hand_on(machine: Machine, node: Controller, earlier: Controller) {
   require is_ahead(node, earlier)
+  claim carries_on(node.grader, earlier.grader)
   claim every command: Command { not backs(earlier, command) or backs(node, command) }
   claim if matches(machine, earlier) and are_facts(machine, node.replica.log) {
     matches(machine, node)
@@ -105,7 +106,6 @@ pub proof fn hand_on(machine: Machine, node: Controller, earlier: Controller) {
 
   replay_carries_on(node.replica.log, node.grader.applied, earlier.grader.applied)
   prove identical(replayed(node.replica.log, earlier.grader.applied), earlier.grader)
-  prove carries_on(node.grader, earlier.grader)
 }
 
 pub proof fn obey(now: Machine, was: Machine, node: Controller, command: Command) {
@@ -115,7 +115,15 @@ pub proof fn obey(now: Machine, was: Machine, node: Controller, command: Command
   facts_last(now, was)
 }
 
-// A fruit that's over its gate is still riding, so its carton is open and hasn't been taken away.
+// A fruit that's on the belt is still riding, so its carton is open and hasn't been taken away.
+pub proof fn carton_waits(machine: Machine, node: Controller, fruit: Fruit, label: Label) {
+  require matches(machine, node), machine.is_carrying(fruit)
+  require node.grader.packing.assigned.get(fruit.id) == label
+  claim machine.is_offering(label)
+
+  facts_inform(machine, node.replica.log, node.grader.applied)
+}
+
 proof fn own_carton_is_below(machine: Machine, node: Controller, fruit: Fruit, gate: Gate) {
   require matches(machine, node), backs(node, :fire(gate))
   require machine.tipped_by(gate, machine.position + 1) == fruit
@@ -125,7 +133,10 @@ proof fn own_carton_is_below(machine: Machine, node: Controller, fruit: Fruit, g
 
   facts_inform(machine, node.replica.log, node.grader.applied)
   prove is_fact(machine, node.replica.log[gate.choice].choice)
-  prove not machine.has_left_belt(fruit.id)
+
+  if node.grader.packing.assigned.get(fruit.id) is some(carton) {
+    carton_waits(machine, node, fruit, carton)
+  }
 }
 
 pub proof fn advance(now: Machine, was: Machine, node: Controller) {

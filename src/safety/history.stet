@@ -91,7 +91,7 @@ pub spec fn is_blank(replica: Replica, id: Int, nodes: Int) -> Bool {
 }
 
 // Whatever is decided agrees with whatever else is.
-pub proof fn replays_agree(world: World, a: Controller, b: Controller) {
+proof fn replays_agree(world: World, a: Controller, b: Controller) {
   require is_sound(world), a.grader.applied >= b.grader.applied
   require is_decided(world, a.replica.log, a.grader.applied, a.replica.term)
   require is_decided(world, b.replica.log, b.grader.applied, b.replica.term)
@@ -105,6 +105,34 @@ pub proof fn replays_agree(world: World, a: Controller, b: Controller) {
       node => agree(node.log, a.replica.log, a.grader.applied),
       node => agree(node.log, b.replica.log, b.grader.applied),
     )
+  }
+}
+
+pub proof fn furthest_is_ahead(
+  history: History,
+  machine: Machine,
+  nodes: [Node],
+  id: NodeId,
+  node: Controller,
+) {
+  require holds(history, machine, nodes), is_running(nodes, id, node)
+  claim is_ahead(history.furthest, node)
+
+  replays_agree(history.world, history.furthest, node)
+}
+
+pub proof fn furthest_is_with_a_majority(history: History, machine: Machine, nodes: [Node]) {
+  require holds(history, machine, nodes), history.furthest.grader.applied > 0
+  claim 2 * nodes.count(
+    node => agree(disk_of(node).log, history.furthest.replica.log, history.furthest.grader.applied)
+  ) > nodes.size
+
+  furthest = history.furthest
+  model.decided_is_kept(
+    history.world, furthest.replica.log, furthest.grader.applied, furthest.replica.term,
+  )
+  prove every id, node in nodes {
+    identical(disk_of(node).log[..], history.world.nodes[id].log)
   }
 }
 

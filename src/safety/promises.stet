@@ -1,9 +1,105 @@
-// The spec's promises about several nodes, for controllers whose replicas belong to one cluster.
+// The spec's promises. The first are about a real shift, with any options and at any moment.
+import ../belt { distance_to_gate }
 import ../controller { Controller }
+import ../packing { Fruit, FruitId, Label }
 import ../replica { NodeId }
 import ../signals { Gate }
+import ../simulation/machine { PackedCarton }
+import ../simulation/shift { Shift }
+import ../sizes { class_of }
+import ./cartons
 import ./cluster { Cluster }
+import ./history { disk_of, is_running }
 
+// No real carton exceeds its count, or mixes size classes.
+pub proof fn real_cartons_keep_the_rules(shift: Shift, carton: PackedCarton) {
+  require shift.machine.cartons().has(carton)
+
+  claim every fruit in carton.fruit {
+    class_of(fruit.grams) == class_of(carton.fruit[0].grams)
+      and carton.fruit.size <= class_of(fruit.grams).count
+  }
+
+  cartons.real_carton_is_good(shift.machine, shift.history.furthest, carton)
+}
+
+// No fruit is spilled.
+pub proof fn nothing_is_spilled(shift: Shift) { claim shift.machine.spilled.is_empty() }
+
+// A fruit is only ever found in the carton that a node assigned it, even if it has gone around.
+// Until then it's on the belt, and that carton waits in its lane.
+pub proof fn assignments_are_kept(
+  shift: Shift,
+  id: NodeId,
+  node: Controller,
+  fruit: Fruit,
+  label: Label,
+) {
+  require is_running(shift.nodes, id, node), node.grader.packing.assigned.get(fruit.id) == label
+
+  claim every carton in shift.machine.cartons() {
+    carton.label == label or not carton.fruit.has(fruit)
+  }
+
+  claim if shift.machine.is_carrying(fruit) { shift.machine.is_offering(label) }
+
+  history.furthest_is_ahead(shift.history, shift.machine, shift.nodes, id, node)
+  cartons.hand_on(shift.machine, shift.history.furthest, node)
+  if shift.machine.is_carrying(fruit) {
+    cartons.carton_waits(shift.machine, shift.history.furthest, fruit, label)
+  }
+}
+
+// A shift that's complete has shipped each fruit of its plan exactly once.
+pub proof fn complete_shift_ships_all(shift: Shift, id: FruitId) {
+  require shift.is_complete(), 1 <= id <= shift.plan.fruit
+
+  claim shift.machine.crop.get(id - 1) is some(grams)
+    and shift.machine.shipped.sum(carton => carton.fruit.count_of(Fruit { id, grams })) == 1
+
+  machine.finished_has_shipped_all(shift.machine, id)
+}
+
+// The machine only fires a gate that's armed, and a majority of the nodes' disks hold the weighing
+// that puts a fruit over that gate at that moment.
+pub proof fn armed_gates_rest_on_a_majority(shift: Shift, gate: Gate) {
+  require shift.machine.armed.has(gate)
+
+  claim 2 * shift.nodes.count(node => {
+    disk_of(node).log.get(gate.choice)?.choice is some(:weighed(weighing))
+      and weighing.position + distance_to_gate(gate.lane) == gate.position
+  }) > shift.nodes.size
+
+  history.furthest_is_with_a_majority(shift.history, shift.machine, shift.nodes)
+}
+
+// Nodes that have replayed as many choices are in identical states.
+pub proof fn running_nodes_match(
+  shift: Shift,
+  a_id: NodeId,
+  a: Controller,
+  b_id: NodeId,
+  b: Controller,
+) {
+  require is_running(shift.nodes, a_id, a), is_running(shift.nodes, b_id, b)
+  require a.grader.applied == b.grader.applied
+
+  claim identical(a.grader, b.grader)
+
+  history.furthest_is_ahead(shift.history, shift.machine, shift.nodes, a_id, a)
+  history.furthest_is_ahead(shift.history, shift.machine, shift.nodes, b_id, b)
+  controller.same_choices_same_state(a, b)
+}
+
+// A node has replayed all that it knows to be committed.
+pub proof fn running_nodes_keep_up(shift: Shift, id: NodeId, node: Controller) {
+  require is_running(shift.nodes, id, node)
+
+  claim node.grader.applied == node.replica.committed
+}
+
+// The rest are about controllers whose replicas belong to one Cluster, which has no timers and no
+// machine.
 spec fn is_node(group: Cluster, id: NodeId, node: Controller) -> Bool {
   id < group.nodes.size and identical(group.nodes[id], node.replica)
 }

@@ -28,7 +28,7 @@ pub type Machine {
   pub readonly spilled: List<Fruit> = [],
   // How many times a fruit has passed every gate and come back to the scale.
   pub readonly laps: Size = 0,
-  crop: List<Grams>,
+  pub readonly crop: List<Grams>,
   cups: List<Fruit?>,
   chutes: List<Chute>,
   pub readonly armed: List<Gate> = [],
@@ -46,7 +46,7 @@ pub type Machine {
   }
 
 pub fn Machine.new(take crop: List<Grams>, lanes: Lane, take rng: random.Rng) -> Machine {
-  claim result.is_unused()
+  claim result.is_unused() and result.crop == old crop
 
   var chutes = List<Chute>()
   for lane in 1..=lanes {

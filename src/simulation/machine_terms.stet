@@ -28,6 +28,8 @@ pub spec fn Machine.is_unused(self) -> Bool {
 // What's now in the cup that crosses the scale when the belt is at this position.
 pub spec fn Machine.in_cup(self, position: Int) -> Fruit? { @cups[position.floor_mod(@cups.size)] }
 
+pub spec fn Machine.is_carrying(self, fruit: Fruit) -> Bool { @cups.has(fruit) }
+
 pub spec fn Machine.has_left_belt(self, id: FruitId) -> Bool {
   id <= @fed and every cup in @cups { cup?.id != id }
 }
@@ -140,4 +142,16 @@ pub proof fn holds_fed_fruit_once(machine: Machine, carton: PackedCarton) {
   claim carton.fruit.all_distinct(fruit => fruit)
 
   prove every fruit: Fruit { carton.fruit.count_of(fruit) <= machine.places_of(fruit) }
+}
+
+pub proof fn finished_has_shipped_all(machine: Machine, id: FruitId) {
+  require machine.is_finished(), machine.spilled.is_empty(), 1 <= id <= machine.crop.size
+  claim machine.shipped.sum(carton => carton.fruit.count_of(Fruit {
+    id,
+    grams: machine.crop[id - 1],
+  })) == 1
+
+  fruit = Fruit { id, grams: machine.crop[id - 1] }
+  prove machine.places_of(fruit) == 1
+  prove every chute in machine.chutes { chute.carton.fruit.is_empty() }
 }

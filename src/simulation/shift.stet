@@ -73,6 +73,7 @@ pub type Shift {
   pub readonly history: ProofOnly<History>,
 }
   // safety/promises.stet says what follows from these.
+  claim @machine.crop.size == @plan.fruit
   claim history.holds(@history, @machine, @nodes)
   claim every packet in @network.packets() { is_genuine(@history, @machine, packet) }
 
