@@ -86,6 +86,24 @@ test "the audit notices a gate that no node chose" {
     == [:unstored_choice(gate), :wrong_carton(1, Label { lane: 1, number: 1 })]
 }
 
+test "the audit checks each gate as it's sent, and half of the disks aren't enough" {
+  (nodes, copies, is_enough) = each((3, 1, false), (3, 2, true), (4, 2, false), (4, 3, true))
+  var shift = Shift(Plan { fruit: 1, nodes, crashes: 0, loss: 0 })
+  while shift.machine.fed == 0 { shift.step() }
+  for _ in 0..50 { shift.step() }
+
+  // The weighing is committed by now, and then some followers lose their disks.
+  leader = shift.leader() else panic("no leader")
+  for offset in copies..nodes {
+    id = (leader + offset) % nodes
+    shift.nodes[id] = :down(Replica(id, nodes), 1h)
+  }
+
+  while shift.machine.on_belt() > 0 { shift.step() }
+  expect shift.violations.is_empty() == is_enough
+  expect shift.violations.all(violation => violation is :unstored_choice(_))
+}
+
 // Takes a carton away, behind the controllers' backs, just before the only fruit drops into it.
 pub fn with_a_spill() -> Shift {
   var shift = Shift(Plan { fruit: 1, lanes: 1, crashes: 0, loss: 0 })
