@@ -92,7 +92,7 @@ pub fn Controller.sense(edit self, reading: Reading) -> List<Command> {
   claim every command in result { @may_send(command) }
 
   // The leader acts on every reading.
-  claim if (old @replica).is_leader() {
+  claim if old @replica.role is :leader(_) {
     match reading {
       :belt_at(position) => fires_all_due(result, old @grader, max(old @position, position))
       :weighed(weighing) => {

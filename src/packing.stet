@@ -74,6 +74,9 @@ pub fn Packing.add_carton(edit self, label: Label) {
 pub fn Packing.close(edit self, label: Label) { @open.retain(other => other != label) }
 
 pub fn Packing.is_closed(self, label: Label) -> Bool {
+  // Other claims rest on this function, so a slip in it mustn't change what they say.
+  claim result == (@cartons.has(label) and every other in @open { other != label })
+
   @cartons.has(label) and not @open.has(label)
 }
 
