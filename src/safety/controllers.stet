@@ -22,11 +22,6 @@ pub proof fn proposals_add_up(last: State, middle: State, first: State) {
   require has_proposed(last, middle), has_proposed(middle, first)
 
   claim has_proposed(last, first)
-
-  if last.role is :leader(progress) and middle.role is :leader(before) {
-    prove progress.count(each => each.stored >= middle.committed)
-      >= before.count(each => each.stored >= middle.committed)
-  }
 }
 
 // If a replica has won an election since it was `was`, this is how it stood before it proposed

@@ -68,8 +68,6 @@ proof fn speaks_genuinely(history: History, machine: Machine, node: Node, messag
   require is_sound(history.world), is_in_step(history, machine, node)
   require link.is_announcement(state_of(disk_of(node)), message)
   claim is_genuine(history, machine, :message(message))
-
-  link.speaks_truly(history.world, state_of(disk_of(node)), message)
 }
 
 pub spec fn receive(

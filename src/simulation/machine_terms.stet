@@ -129,19 +129,12 @@ spec fn Machine.has_only_emptied(self, was: Machine) -> Bool {
 proof fn packed_is_off_the_belt(machine: Machine, chute: Chute) {
   require machine.chutes.has(chute)
   claim every fruit in chute.carton.fruit { machine.has_left_belt(fruit.id) }
-
-  prove every fruit in chute.carton.fruit { machine.has_fed(fruit) and not machine.cups.has(fruit) }
-  prove every cup in machine.cups {
-    if cup is some(fruit) { machine.has_fed(fruit) }
-  }
 }
 
 pub proof fn holds_fed_fruit_once(machine: Machine, carton: PackedCarton) {
   require machine.cartons().has(carton)
   claim every fruit in carton.fruit { machine.has_fed(fruit) }
   claim carton.fruit.all_distinct(fruit => fruit)
-
-  prove every fruit: Fruit { carton.fruit.count_of(fruit) <= machine.places_of(fruit) }
 }
 
 pub proof fn finished_has_shipped_all(machine: Machine, id: FruitId) {
