@@ -38,7 +38,7 @@ pub type Controller {
 
 // Starts a node from what's on its disk, and rebuilds the rest by replaying the log.
 pub fn Controller.boot(take replica: Replica, take rng: random.Rng, now: Duration) -> Controller {
-  claim result.has_booted(old replica)
+  claim result.has_booted(old replica) and result.position == 0
 
   replica.restart()
   var controller = Controller { replica, rng, now }
@@ -50,7 +50,7 @@ pub fn Controller.boot(take replica: Replica, take rng: random.Rng, now: Duratio
 // Runs the timers, and returns the messages that are due.
 pub fn Controller.tick(edit self, now: Duration) -> List<Message> {
   claim if @replica.is_leader() and not (old @replica).is_leader() { @has_taken_over() }
-  claim @has_ticked(old self, result)
+  claim @has_ticked(old self, result) and @position == old @position
 
   @now = now
   if @replica.is_leader() {
@@ -78,6 +78,7 @@ pub fn Controller.tick(edit self, now: Duration) -> List<Message> {
 pub fn Controller.receive(edit self, message: Message) -> Message? {
   claim if @replica.is_leader() and not (old @replica).is_leader() { @has_taken_over() }
   claim if message.to == @replica.id { @has_received(old self, message, result) }
+  claim @position == old @position
 
   was_leader = @replica.is_leader()
   reply = @replica.receive(message)
@@ -91,10 +92,13 @@ pub fn Controller.receive(edit self, message: Message) -> Message? {
 pub fn Controller.sense(edit self, reading: Reading) -> List<Command> {
   claim every command in result { @may_send(command) }
 
+  // The belt is taken to be at the furthest position that has been heard.
+  claim @position == max(old @position, if reading is :belt_at(heard) { heard } else { 0 })
+
   // The leader acts on every reading.
   claim if old @replica.role is :leader(_) {
     match reading {
-      :belt_at(position) => fires_all_due(result, old @grader, max(old @position, position))
+      :belt_at(_) => fires_all_due(result, old @grader, @position)
       :weighed(weighing) => {
         @replica.log
           == old @replica.log + [Entry { term: @replica.term, choice: :weighed(weighing) }]

@@ -10,6 +10,7 @@ import ../sizes { class_of }
 import ./cartons
 import ./cluster { Cluster }
 import ./history { disk_of, is_running }
+import ./model
 
 // No real carton exceeds its count, or mixes size classes.
 pub proof fn real_cartons_keep_the_rules(shift: Shift, carton: PackedCarton) {
@@ -23,11 +24,24 @@ pub proof fn real_cartons_keep_the_rules(shift: Shift, carton: PackedCarton) {
   cartons.real_carton_is_good(shift.machine, shift.history.furthest, carton)
 }
 
+// Each fruit in a real carton was assigned to it, by choices that are with a majority.
+pub proof fn real_cartons_were_assigned(shift: Shift, carton: PackedCarton, fruit: Fruit) {
+  require shift.machine.cartons().has(carton), carton.fruit.has(fruit)
+
+  spec furthest = shift.history.furthest
+  claim furthest.grader.packing.assigned.get(fruit.id) == carton.label
+  claim 2 * shift.nodes.count(node => {
+    model.agree(disk_of(node).log, furthest.replica.log, furthest.grader.applied)
+  }) > shift.nodes.size
+
+  history.furthest_is_with_a_majority(shift.history, shift.machine, shift.nodes)
+}
+
 // No fruit is spilled.
 pub proof fn nothing_is_spilled(shift: Shift) { claim shift.machine.spilled.is_empty() }
 
 // A fruit is only ever found in the carton that a node assigned it, even if it has gone around.
-// Until then it's on the belt, and that carton waits in its lane.
+// While it's on the belt, that carton waits in its lane.
 pub proof fn assignments_are_kept(
   shift: Shift,
   id: NodeId,
