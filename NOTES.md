@@ -6,7 +6,8 @@ None.
 ## Rules that must always hold
 1. No fruit is assigned to two cartons.
 2. No carton holds more than its count, or mixes size classes.
-3. A carton is never taken away while a fruit is on its way to it.
+3. A carton is never taken away while a fruit is on its way to it. A fruit only lands in the carton
+   that it was assigned, and none is spilled or lost.
 4. A gate never fires on a choice that a majority has not stored.
 5. Controllers that have replayed the same number of choices are in identical states.
 6. A takeover loses nothing: the same cartons go on filling, and fruit that has passed its gate
@@ -41,5 +42,6 @@ None.
 - `--loss` applies to sensors and gates as well as to messages between nodes. Even at 0, one packet
   in 100 is repeated, and one in 100 is held up for as much as 2 seconds.
 - A shift is abandoned after 10 simulated minutes in which no fruit lands, no carton leaves and no
-  fault strikes. That starts to happen at about 75% loss.
+  fault strikes. With the usual 10 lanes, that starts to happen at about 70% loss. With more lanes
+  it starts sooner, at about 55% for 255.
 - The simulator takes at most 255 nodes, 255 lanes, 65,535 of each fault and 2^32 - 1 fruit.
