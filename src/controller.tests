@@ -85,3 +85,38 @@ test "an idle carton is ejected once a majority has stored the timer's choice" {
   talk(edit nodes, 0, 1)
   expect nodes[0].sense(:lane(carton, [1])) == [:eject(carton)]
 }
+
+test "a timer that runs out just after a landing doesn't close the carton" {
+  var nodes = cluster_with_fruit()
+  talk(edit nodes, 0, 1)
+  _ = nodes[0].sense(:lane(carton, [1]))
+  _ = nodes[0].sense(weighed(2, 200))
+  talk(edit nodes, 0, 1)
+  talk(edit nodes, 0, 1, 14s)
+
+  // The second landing is logged, but isn't committed when the first one's timer runs out.
+  _ = nodes[0].sense(:lane(carton, [1, 2]))
+  talk(edit nodes, 0, 1, 1s)
+  talk(edit nodes, 0, 1, 14s)
+  expect nodes[0].sense(:lane(carton, [1, 2])) == []
+  talk(edit nodes, 0, 1, 1s)
+  expect nodes[0].sense(:lane(carton, [1, 2])) == [:eject(carton)]
+}
+
+test "a successor's overdue timer doesn't close a carton that has just had a landing" {
+  var nodes = cluster_with_fruit()
+  talk(edit nodes, 0, 1)
+  _ = nodes[0].sense(:lane(carton, [1]))
+  _ = nodes[0].sense(weighed(2, 200))
+  for _ in 0..2 { talk(edit nodes, 0, 1) }
+
+  // Node 1 stores the second landing, and takes over before it learns that it's committed.
+  _ = nodes[0].sense(:lane(carton, [1, 2]))
+  talk(edit nodes, 0, 1)
+  talk(edit nodes, 1, 2, 15s)
+  for _ in 0..3 { talk(edit nodes, 1, 2) }
+  expect nodes[1].grader.riders.is_empty()
+  expect nodes[1].sense(:lane(carton, [1, 2])) == []
+  talk(edit nodes, 1, 2, 15s)
+  expect nodes[1].sense(:lane(carton, [1, 2])) == [:eject(carton)]
+}

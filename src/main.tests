@@ -351,3 +351,12 @@ test "a lone node's takeover is shown, even if it crashes at that moment" with s
     """
   expect_report("--fruit 3 --nodes 1 --crashes 2", expected)
 }
+
+// Fruit #17 lands at 21.9s, after a second lap, and #27 is weighed soon after.
+test "a carton that has just had a landing stays for the next fruit of its size" with scenarios {
+  with_tool(() => {
+    report = run_command("--fruit 30 --lanes 40 --crashes 0 --seed 85").stdout
+    expect report.lines().filter(line => line.contains("size 18"))
+      == ["carton 3-1: size 18, 4 fruit, 857 g"]
+  })
+}
