@@ -1,6 +1,7 @@
 import ../grader { Choice }
-import ../packing { Label }
+import ../packing { FruitId, Label }
 import ../replica { Append, Mark, Term }
+import ../sizes { class_of }
 
 fn Shift.shipped_ids(self) -> List<Size> {
   @machine.shipped.flat_map(carton => carton.fruit.map(fruit => fruit.id)).sorted()
@@ -211,6 +212,45 @@ test "whatever fails, no rule is broken and every fruit is shipped" (
 
   shift.finish()
   expect_all_shipped(shift)
+}
+
+// This watches the real cartons. The loss is heavy, so that fruit goes around for longer than the
+// idle timer runs, and landings are slow to be committed.
+test "whatever fails, a short carton only leaves 15 seconds or more after its last landing" (
+  seed: u64,
+  size: Few,
+  lanes: Few,
+  crashes: Few,
+  partitions: Few,
+  loss: Few,
+) {
+  var shift = Shift(Plan {
+    fruit: 40,
+    lanes: 10 + 5 * lanes,
+    nodes: 1 + size,
+    crashes: u16(crashes),
+    partitions: u16(partitions),
+    loss: 50 - 3 * loss,
+    seed,
+  })
+
+  var landed_at = Map<FruitId, Duration>()
+  while not shift.is_over() {
+    shipped_before = shift.machine.shipped.size
+    shift.step()
+    for carton in shift.machine.unshipped() {
+      for fruit in carton.fruit { _ = landed_at.get_or_insert(fruit.id, shift.now) }
+    }
+
+    for carton in shift.machine.shipped[shipped_before..] {
+      last = carton.fruit.last() else panic("an empty carton was shipped")
+      if carton.fruit.size < class_of(last.grams).count {
+        expect shift.now - landed_at[last.id] >= 15s
+      }
+    }
+  }
+
+  expect not shift.machine.shipped.is_empty()
 }
 
 // The takeovers that the timeline shows at this moment.
