@@ -160,10 +160,15 @@ fn Controller.log_lane_news(edit self, carton: Label, landed: [FruitId]) {
 }
 
 fn Controller.run_idle_timers(edit self) {
+  claim if (old self).is_caught_up() { @is_caught_up() }
+  claim has_only_proposed(@replica, state_of(old @replica), none)
+
   expired = @idle_at.filter_map((carton, due) => if due <= @now { carton } else { none })
   for carton in expired {
+    invariant has_only_proposed(@replica, state_of(old @replica), none)
+
     @idle_at[carton] = @now + idle_timeout
-    @choose(:carton_idle(carton))
+    @choose(:carton_idle(carton, @grader.landed_in(carton)))
   }
 }
 

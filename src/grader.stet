@@ -9,7 +9,7 @@ pub type Choice =
   | weighed(Weighing)
   | landed(FruitId)
   | carton_ready(Label)
-  | carton_idle(Label)
+  | carton_idle(label: Label, landed: Size)  // The timer was set when this many had landed in it.
   | took_over(node: Size, position: Position)
 
 // When to tip a fruit, and the index of the choice that this rests on.
@@ -60,18 +60,21 @@ spec fn affects(choice: Choice, id: FruitId, rider: Rider) -> Bool {
     :weighed(weighing) => weighing.fruit.id == id
     :landed(landed) => landed == id
     :took_over(_, position) => rider.drop is some(drop) and drop.position <= position
-    :carton_ready(_) | :carton_idle(_) => false
+    :carton_ready(_) | :carton_idle(_, _) => false
   }
 }
 
-// Whether this choice finishes the carton: it's the landing of its last fruit, or its idle timer.
+// Whether this choice finishes the carton: it's the landing of its last fruit, or an idle timer
+// that was set after all of its fruit had landed.
 spec fn Grader.is_finished_by(self, label: Label, choice: Choice) -> Bool {
   first = @packing.cartons.get(label)?.fruit.first() else return false
   match choice {
     :landed(last) => @riders.get(last)?.carton == label
       and @packing.cartons[label].fruit.size == class_of(first.grams).count
       and every id, rider in @riders { id == last or rider.carton != label }
-    :carton_idle(idle) => idle == label and every _, rider in @riders { rider.carton != label }
+    :carton_idle(idle, landed) => idle == label
+      and @packing.cartons[label].fruit.size == landed
+      and every _, rider in @riders { rider.carton != label }
     else => false
   }
 }
@@ -142,7 +145,7 @@ pub fn Grader.apply(edit self, choice: Choice) {
     :weighed(weighing) => @weigh(weighing)
     :landed(id) => @land(id)
     :carton_ready(label) => @packing.add_carton(label)
-    :carton_idle(label) => if @is_waiting(label) { @packing.close(label) }
+    :carton_idle(label, landed) => @close_if_idle(label, landed)
     :took_over(node, position) => @take_over(node, position)
   }
 
@@ -153,6 +156,11 @@ pub fn Grader.apply(edit self, choice: Choice) {
 pub fn Grader.is_waiting(self, label: Label) -> Bool {
   carton = @packing.cartons.get(label) else return false
   not carton.fruit.is_empty() and not @riders.any((_, rider) => rider.carton == label)
+}
+
+// How many of this carton's fruit have been seen to land.
+pub fn Grader.landed_in(self, label: Label) -> Size {
+  @packing.cartons[label].fruit.count(fruit => not @riders.has(fruit.id))
 }
 
 fn Grader.weigh(edit self, weighing: Weighing) {
@@ -172,6 +180,12 @@ fn Grader.land(edit self, id: FruitId) {
   if @packing.cartons[rider.carton].is_full() and @is_waiting(rider.carton) {
     @packing.close(rider.carton)
   }
+}
+
+// A landing only resets the timer once it's committed, so a timer can run out with a later landing
+// ahead of it in the log. That timer is out of date.
+fn Grader.close_if_idle(edit self, label: Label, landed: Size) {
+  if @is_waiting(label) and @packing.cartons[label].fruit.size == landed { @packing.close(label) }
 }
 
 // A successor can't tell whether a fruit that has passed its gate was tipped, so the fruit keeps

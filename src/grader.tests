@@ -33,9 +33,19 @@ test "a full carton closes when its last fruit lands, and no sooner" {
 
 test "the idle timer closes a started carton, unless the scale spoke first" {
   started: List<Choice> = [:carton_ready(carton), weighed(1, 100), :landed(1)]
-  expect replay(started + [:carton_idle(carton), weighed(2, 300)]).packing.open.is_empty()
-  expect replay(started + [weighed(2, 300), :carton_idle(carton)]).packing.open == [carton]
-  expect replay([:carton_ready(carton), :carton_idle(carton)]).packing.open == [carton]
+  expect replay(started + [:carton_idle(carton, 1), weighed(2, 300)]).packing.open.is_empty()
+  expect replay(started + [weighed(2, 300), :carton_idle(carton, 1)]).packing.open == [carton]
+  expect replay([:carton_ready(carton), :carton_idle(carton, 0)]).packing.open == [carton]
+}
+
+test "an idle timer that was set before the latest landing closes nothing" {
+  var grader = replay([:carton_ready(carton), weighed(1, 100), weighed(2, 101), :landed(1)])
+  timer: Choice = :carton_idle(carton, grader.landed_in(carton))
+  grader.apply(:landed(2))
+  grader.apply(timer)
+  expect grader.packing.open == [carton]
+  grader.apply(:carton_idle(carton, grader.landed_in(carton)))
+  expect grader.packing.open.is_empty()
 }
 
 test "a successor lets fruit that has passed its gate go around, to the same carton" {

@@ -352,11 +352,11 @@ test "a lone node's takeover is shown, even if it crashes at that moment" with s
   expect_report("--fruit 3 --nodes 1 --crashes 2", expected)
 }
 
-// Fruit #17 lands at 21.9s, after a second lap, and #27 is weighed soon after.
+// Fruit #4 lands at 19.6s, on its second lap, and #1 comes around within 15 seconds of that.
 test "a carton that has just had a landing stays for the next fruit of its size" with scenarios {
   with_tool(() => {
-    report = run_command("--fruit 30 --lanes 40 --crashes 0 --seed 85").stdout
-    expect report.lines().filter(line => line.contains("size 18"))
-      == ["carton 3-1: size 18, 4 fruit, 857 g"]
+    report = run_command("--fruit 10 --lanes 40 --loss 10 --crashes 0 --seed 1171").stdout
+    expect report.lines().filter(line => line.contains("size 16"))
+      == ["carton 1-1: size 16, 5 fruit, 1227 g"]
   })
 }

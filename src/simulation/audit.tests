@@ -47,7 +47,7 @@ test "the quick comparison sees whatever the latest choice changed" {
     :landed(1),
     :landed(9),
     :carton_ready(Label { lane: 2, number: 1 }),
-    :carton_idle(label),
+    :carton_idle(label, 1),
     :took_over(0, 0),
     :took_over(1, 0),
   ]
