@@ -360,3 +360,12 @@ test "a carton that has just had a landing stays for the next fruit of its size"
       == ["carton 1-1: size 16, 5 fruit, 1227 g"]
   })
 }
+
+// One of the nodes stays behind for more than ten minutes, since elections keep adding to the log.
+test "a shift that has done all its work exits with 0, though a node is behind" with scenarios {
+  with_tool(() => {
+    ended = run_command("--fruit 0 --nodes 9 --loss 75 --seed 2")
+    expect ended.stdout.count("crashes") == 3 and ended.stdout.count("restarts") == 3
+    expect ended.exit_code == 0 and ended.stderr == ""
+  })
+}
