@@ -369,3 +369,24 @@ test "a shift that has done all its work exits with 0, though a node is behind" 
     expect ended.exit_code == 0 and ended.stderr == ""
   })
 }
+
+type Few = Int where 0 <= it <= 3
+
+// The loss is heavy enough that some shifts are abandoned, and some nodes never catch up.
+test "the exit code says whether the report shows all of the work done" (
+  seed: u64,
+  has_fruit: Bool,
+  size: Few,
+  crashes: Few,
+  loss: Few,
+) with scenarios {
+  fruit = if has_fruit { 1 } else { 0 }
+  options = "--fruit {fruit} --nodes {9 - 2 * size} --crashes {crashes} --loss {80 - 5 * loss}"
+  with_tool(() => {
+    ended = run_command("{options} --seed {seed}")
+    is_done = ended.stdout.contains("Shipped {fruit} of {fruit} fruit")
+      and ended.stdout.count("crashes") == crashes
+    expect ended.exit_code == if is_done { 0 } else { 1 }
+    expect ended.stderr.is_empty() == is_done
+  })
+}
