@@ -44,4 +44,6 @@ None.
 - A shift is abandoned after 10 simulated minutes in which no fruit lands, no carton leaves and no
   fault strikes. With the usual 10 lanes, that starts to happen at about 70% loss. With more lanes
   it starts sooner, at about 55% for 255.
+- Once its work is done, a shift runs on until every node is running and has replayed the whole log,
+  or for 10 minutes if they never all have. The time in the summary includes that wait.
 - The simulator takes at most 255 nodes, 255 lanes, 65,535 of each fault and 2^32 - 1 fruit.

@@ -118,16 +118,21 @@ fn Shift.finish(edit self) {
   @audit_cartons()
 }
 
-// Whether every fruit has been shipped, every fault has struck, and every node is running and has
-// replayed the whole log.
-pub fn Shift.is_complete(self) -> Bool {
+// Whether every fruit has been shipped, and every fault has struck.
+pub fn Shift.is_complete(self) -> Bool { @faults_to_come.is_empty() and @machine.is_finished() }
+
+// Whether every node is running, and has replayed the whole log.
+fn Shift.is_settled(self) -> Bool {
   size = @nodes[0].replica().log.size
-  @faults_to_come.is_empty() and @machine.is_finished() and @nodes.all(node => {
+  @nodes.all(node => {
     node is :running(it) and it.replica.log.size == size and it.grader.applied == size
   })
 }
 
-fn Shift.is_over(self) -> Bool { @is_complete() or @now - @progressed_at >= patience }
+// A complete shift runs on until it has settled, if it can, so that the audit compares every node.
+fn Shift.is_over(self) -> Bool {
+  (@is_complete() and @is_settled()) or @now - @progressed_at >= patience
+}
 
 fn Shift.step(edit self) {
   @now += time_per_step

@@ -8,7 +8,7 @@ fn Shift.shipped_ids(self) -> List<Size> {
 }
 
 fn expect_all_shipped(shift: Shift) {
-  expect shift.is_complete() and shift.violations == []
+  expect shift.is_complete() and shift.is_settled() and shift.violations == []
   expect shift.shipped_ids() == List.filled_by(shift.plan.fruit, n => Size(n + 1))
 }
 
@@ -18,7 +18,7 @@ test "every fruit is shipped once, with any number of nodes and lanes" {
 
 test "a shift with no fruit ships nothing" {
   shift = run(Plan { fruit: 0 })
-  expect shift.is_complete() and shift.machine.shipped.is_empty()
+  expect shift.is_complete() and shift.is_settled() and shift.machine.shipped.is_empty()
 }
 
 test "the same plan gives the same cartons, and another seed gives others" {
@@ -164,7 +164,7 @@ test "the audit of a whole shift notices a divergence that's gone by the end" {
   for _ in 0..200 { shift.step() }
   _ = shift.forge_disk(follower, true_takeover)
   shift.finish()
-  expect shift.is_complete() and shift.violations == [:diverged]
+  expect shift.is_complete() and shift.is_settled() and shift.violations == [:diverged]
 }
 
 test "a node is compared just before a crash wipes out its state" {
