@@ -253,6 +253,40 @@ test "whatever fails, a short carton only leaves 15 seconds or more after its la
   expect not shift.machine.shipped.is_empty()
 }
 
+// The terms of the nodes that think they lead, and aren't cut off.
+fn Shift.leading_terms(self) -> List<Term> {
+  @nodes.filter_map(node => {
+    if @is_cut_off(node.replica().id) { none } else { standing(node).leads_in }
+  })
+}
+
+// A fault is made due whenever a leader comes back from being cut off and finds a successor.
+test "a fault that's meant for the leader never leaves a later one at work" (
+  seed: u64,
+  size: Few,
+  loss: Few,
+  is_crash: Bool,
+) {
+  var shift =
+    Shift(Plan { fruit: 60, nodes: 3 + size, crashes: 0, partitions: 4, loss: 5 * loss, seed })
+  var spare_faults = 4
+  while not shift.is_over() {
+    if spare_faults > 0 and shift.leading_terms().size > 1 {
+      spare_faults -= 1
+      fault: Fault = if is_crash { :leader_crash } else { :partition }
+      shift.faults_to_come.push(Planned { after_fruit: 0, fault })
+    }
+
+    seen = shift.events.size
+    shift.step()
+    for (_, event) in shift.events[seen..] {
+      if event is :crashed(hit) | :cut_off(hit, _) {
+        expect shift.leading_terms().all(term => term < shift.nodes[hit].replica().term)
+      }
+    }
+  }
+}
+
 // The takeovers that the timeline shows at this moment.
 fn Shift.shown_now(self) -> List<Takeover> {
   @events.filter_map(((time, event)) => {
