@@ -37,8 +37,9 @@ None.
   and doesn't know it yet gets its line, unless a later takeover has been shown by then.
 - An earlier takeover is never printed after a later one. If two are completed at the same moment,
   which is one 10 ms step, only the later is printed.
-- A fault waits until there's a leader, and lasts from 0.2 to 6 seconds. A cut-off leader can still
-  reach the gates. A crash never loses what's on the node's disk.
+- A fault waits until there's a leader that isn't cut off, and lasts from 0.2 to 6 seconds. If
+  several such nodes think they lead, a fault that's meant for the leader hits the latest elected.
+- A cut-off leader can still reach the gates. A crash never loses what's on the node's disk.
 - `--loss` applies to sensors and gates as well as to messages between nodes. Even at 0, one packet
   in 100 is repeated, and one in 100 is held up for as much as 2 seconds.
 - A shift is abandoned after 10 simulated minutes in which no fruit lands, no carton leaves and no

@@ -235,12 +235,14 @@ fn Shift.note_takeovers(edit self) {
 
 fn Shift.is_cut_off(self, id: NodeId) -> Bool { @now < @cut_off_until[id] }
 
+// Of the leaders that aren't cut off, the latest elected. The others haven't heard of it yet.
 fn Shift.leader(self) -> NodeId? {
+  var leaders = List<NodeId>()
   for id, node in @nodes {
-    if node is :running(it) and it.replica.is_leader() and not @is_cut_off(id) { return id }
+    if node is :running(it) and it.replica.is_leader() and not @is_cut_off(id) { leaders.push(id) }
   }
 
-  none
+  leaders.max_by(id => @nodes[id].replica().term)
 }
 
 fn Shift.strike(edit self, fault: Fault, leader: NodeId) {
