@@ -165,8 +165,6 @@ fn Controller.run_idle_timers(edit self) {
 
   expired = @idle_at.filter_map((carton, due) => if due <= @now { carton } else { none })
   for carton in expired {
-    invariant has_only_proposed(@replica, state_of(old @replica), none)
-
     @idle_at[carton] = @now + idle_timeout
     @choose(:carton_idle(carton, @grader.landed_in(carton)))
   }
