@@ -135,7 +135,7 @@ fn Controller.gates_due(self) -> List<Command> {
   for _, rider in @grader.riders {
     drop = rider.drop else continue
     if @position < drop.position <= @position + gate_notice {
-      gate = Gate { lane: rider.carton.lane, position: drop.position, choice: drop.choice }
+      gate = Gate { outlet: rider.carton.lane, position: drop.position, choice: drop.choice }
       commands.push(:fire(gate))
     }
   }

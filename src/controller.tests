@@ -12,7 +12,7 @@ fn weighed(id: FruitId, position: Position) -> Reading {
   :weighed(Weighing { fruit: Fruit { id, grams: 320 }, position })
 }
 
-fn fire(position: Int, choice: Size) -> Command { :fire(Gate { lane: 1, position, choice }) }
+fn fire(position: Int, choice: Size) -> Command { :fire(Gate { outlet: 1, position, choice }) }
 
 // Moves one node's clock on, and lets it talk to one peer. The third node hears nothing.
 fn talk(edit nodes: List<Controller>, from: NodeId, to: NodeId, after: Duration = heartbeat) {

@@ -34,9 +34,9 @@ spec fn drops_are_logged(grader: Grader, log: [Entry]) -> Bool {
 pub spec fn Controller.may_fire(self, gate: Gate) -> Bool {
   gate.choice < @replica.committed
     and @replica.log[gate.choice].choice is :weighed(weighing)
-    and gate.position == weighing.position + distance_to_gate(gate.lane)
+    and gate.position == weighing.position + distance_to_gate(gate.outlet)
     and @grader.packing.assigned.get(weighing.fruit.id) is some(carton)
-    and carton.lane == gate.lane
+    and carton.lane == gate.outlet
     and @grader.packing.open.has(carton)
 }
 
@@ -62,7 +62,7 @@ spec fn fires_all_due(commands: [Command], grader: Grader, position: Int) -> Boo
   every _, rider in grader.riders {
     if rider.drop is some(drop) and position < drop.position <= position + 4 {
       commands.has(:fire(Gate {
-        lane: rider.carton.lane,
+        outlet: rider.carton.lane,
         position: drop.position,
         choice: drop.choice,
       }))

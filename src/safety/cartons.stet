@@ -75,8 +75,8 @@ pub spec fn backs(node: Controller, command: Command) -> Bool {
   match command {
     :fire(gate) => gate.choice < node.grader.applied
       and node.replica.log[gate.choice].choice is :weighed(weighing)
-      and gate.position == weighing.position + distance_to_gate(gate.lane)
-      and node.grader.packing.assigned.get(weighing.fruit.id)?.lane == gate.lane
+      and gate.position == weighing.position + distance_to_gate(gate.outlet)
+      and node.grader.packing.assigned.get(weighing.fruit.id)?.lane == gate.outlet
     :eject(carton) => node.grader.packing.is_closed(carton)
   }
 }
@@ -128,7 +128,7 @@ proof fn own_carton_is_below(machine: Machine, node: Controller, fruit: Fruit, g
   require matches(machine, node), backs(node, :fire(gate))
   require machine.tipped_by(gate, machine.position + 1) == fruit
   claim node.grader.packing.assigned.get(fruit.id) is some(carton)
-    and carton.lane == gate.lane
+    and carton.lane == gate.outlet
     and machine.is_offering(carton)
 
   facts_inform(machine, node.replica.log, node.grader.applied)
@@ -148,7 +148,7 @@ pub proof fn advance(now: Machine, was: Machine, node: Controller) {
   prove every gate in was.armed {
     if was.tipped_by(gate, now.position) is some(fruit) {
       node.grader.packing.assigned.get(fruit.id) is some(carton)
-        and carton.lane == gate.lane
+        and carton.lane == gate.outlet
         and was.is_offering(carton)
     }
   } by {

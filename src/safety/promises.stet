@@ -81,7 +81,7 @@ pub proof fn armed_gates_rest_on_a_majority(shift: Shift, gate: Gate) {
 
   claim 2 * shift.nodes.count(node => {
     disk_of(node).log.get(gate.choice)?.choice is some(:weighed(weighing))
-      and weighing.position + distance_to_gate(gate.lane) == gate.position
+      and weighing.position + distance_to_gate(gate.outlet) == gate.position
   }) > shift.nodes.size
 
   history.furthest_is_with_a_majority(shift.history, shift.machine, shift.nodes)

@@ -18,7 +18,7 @@ pub type Violation =
 pub Violation is Shown {
   fn text(self) -> Text {
     match self {
-      :unstored_choice(gate) => "gate {gate.lane} fired on a choice that a majority hadn't stored"
+      :unstored_choice(gate) => "gate {gate.outlet} fired on a choice that a majority hadn't stored"
       :overfilled(carton) => "carton {carton} exceeds its count"
       :mixed_sizes(carton) => "carton {carton} mixes size classes"
       :wrong_carton(id, carton) => "fruit #{id} is in carton {carton}, but wasn't assigned to it"
@@ -31,7 +31,7 @@ pub Violation is Shown {
 // Whether this log holds the weighing that the gate is fired for.
 pub fn supports(log: [Entry], gate: Gate) -> Bool {
   log.get(gate.choice)?.choice is some(:weighed(weighing))
-    and weighing.position + distance_to_gate(gate.lane) == gate.position
+    and weighing.position + distance_to_gate(gate.outlet) == gate.position
 }
 
 pub fn check_carton(carton: PackedCarton, assigned: Map<FruitId, Label>) -> List<Violation> {

@@ -20,11 +20,11 @@ test "each kind of bad carton is found" {
 test "a gate is only supported by the weighing that puts a fruit over it" {
   weighing = Weighing { fruit: Fruit { id: 1, grams: 300 }, position: 100 }
   log = [Entry { term: 1, choice: :landed(1) }, Entry { term: 1, choice: :weighed(weighing) }]
-  gate = Gate { lane: 1, position: 113, choice: 1 }
+  gate = Gate { outlet: 1, position: 113, choice: 1 }
   expect supports(log, gate)
   expect not supports(log[..1], gate)
   expect not supports(log, Gate { ..gate, choice: 0 })
-  expect not supports(log, Gate { ..gate, lane: 2 })
+  expect not supports(log, Gate { ..gate, outlet: 2 })
 }
 
 test "a node that's behind hasn't diverged, but one that replayed another choice has" {

@@ -3,7 +3,7 @@
 part machine_terms
 
 import random
-import ../belt { Position, Weighing, cup_count, distance_to_gate }
+import ../belt { Outlet, Position, Weighing, bin_outlet, cup_count, distance_to_gate }
 import ../packing { Fruit, FruitId, Label, Lane }
 import ../signals { Command, Gate, Reading }
 import ../sizes { Grams }
@@ -24,6 +24,8 @@ pub type Machine {
   // How many fruit have left the hopper. They're numbered from 1.
   pub readonly fed: Size = 0,
   pub readonly shipped: List<PackedCarton> = [],
+  // What's in the reject bin, in order of landing.
+  pub readonly rejected: List<Fruit> = [],
   // Fruit that was tipped into a lane with no carton.
   pub readonly spilled: List<Fruit> = [],
   // How many times a fruit has passed every gate and come back to the scale.
@@ -55,6 +57,8 @@ pub fn Machine.new(take crop: List<Grams>, lanes: Lane, take rng: random.Rng) ->
 
   Machine { crop, cups: List.filled(cup_count(lanes), none), chutes, rng }
 }
+
+pub fn Machine.bin(self) -> Outlet { bin_outlet(Lane(@chutes.size)) }
 
 // The cartons that have fruit in them and are still in their lanes.
 pub fn Machine.unshipped(self) -> List<PackedCarton> {
@@ -133,20 +137,25 @@ fn Machine.load_scale(edit self) -> Fruit? {
   @cups[cup]
 }
 
-// Tips whatever is over each gate that's due, and returns those gates' lanes.
-fn Machine.fire_gates(edit self) -> List<Lane> {
+// Tips whatever is over each gate that's due, and returns those gates' outlets.
+fn Machine.fire_gates(edit self) -> List<Outlet> {
   claim @has_tipped(old self, @position) and @has_only_emptied(old self)
 
-  lanes = @armed.filter(gate => gate.position == @position).map(gate => gate.lane)
+  outlets = @armed.filter(gate => gate.position == @position).map(gate => gate.outlet)
   @armed.retain(gate => gate.position > @position)
-  for lane in lanes {
+  for outlet in outlets {
     invariant @has_tipped(old self, @position) and @has_only_emptied(old self)
 
-    cup = @cup_at(distance_to_gate(lane))
+    cup = @cup_at(distance_to_gate(outlet))
     fruit = @cups[cup].take() else continue
-    edit chute = @chutes[lane - 1]
+    if outlet == @bin() {
+      @rejected.push(fruit)
+      continue
+    }
+
+    edit chute = @chutes[outlet - 1]
     if chute.ready_at <= @position { chute.carton.fruit.push(fruit) } else { @spilled.push(fruit) }
   }
 
-  lanes
+  outlets
 }

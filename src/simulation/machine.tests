@@ -1,9 +1,9 @@
-// The gate of lane 1 is 13 cups from the scale, and a belt with one lane has 43 cups.
+// The gate of lane 1 is 13 cups from the scale. With one lane, the bin's is at 16, of 43 cups.
 const carton = Label { lane: 1, number: 1 }
 const avocado = Fruit { id: 1, grams: 250 }
 
-fn with_fruit_on_scale() -> Machine {
-  var machine = Machine([250], 1, random.new(1))
+fn with_fruit_on_scale(lanes: Lane = 1) -> Machine {
+  var machine = Machine([250], lanes, random.new(1))
   while machine.fed == 0 { _ = machine.advance() }
   machine
 }
@@ -15,7 +15,7 @@ fn Machine.run(edit self, cups: Size) -> List<Reading> {
 }
 
 fn Machine.fire_in(edit self, cups: Int) {
-  @obey(:fire(Gate { lane: 1, position: @position + cups, choice: 0 }))
+  @obey(:fire(Gate { outlet: 1, position: @position + cups, choice: 0 }))
 }
 
 test "a gate tips its fruit once, however often it's told to" {
@@ -45,4 +45,14 @@ test "a fruit that's tipped while the carton is being changed is spilled" {
   machine.fire_in(13)
   expect machine.run(20).has(:lane(Label { lane: 1, number: 2 }, []))
   expect machine.spilled == [avocado]
+}
+
+test "the bin's gate comes after the last lane's, and what lands there is finished with" {
+  (lanes, outlet, distance) = each((Lane(1), 2, 16), (10, 11, 43), (255, 256, 778))
+  var machine = with_fruit_on_scale(lanes)
+  machine.obey(:fire(Gate { outlet, position: machine.position + distance, choice: 0 }))
+  _ = machine.run(distance - 1)
+  expect machine.rejected == [] and not machine.is_finished()
+  _ = machine.run(1)
+  expect machine.rejected == [avocado] and machine.is_finished() and machine.laps == 0
 }

@@ -6,11 +6,12 @@ pub spec fn Machine.has_fed(self, fruit: Fruit) -> Bool {
   1 <= fruit.id <= @fed and @crop.get(fruit.id - 1) == fruit.grams
 }
 
-// How many places this fruit is in: cups, cartons and the floor.
+// How many places this fruit is in: cups, cartons, the bin and the floor.
 spec fn Machine.places_of(self, fruit: Fruit) -> Int {
   @cups.count(cup => cup == fruit)
     + @chutes.sum(chute => chute.carton.fruit.count_of(fruit))
     + @shipped.sum(carton => carton.fruit.count_of(fruit))
+    + @rejected.count_of(fruit)
     + @spilled.count_of(fruit)
 }
 
@@ -21,6 +22,7 @@ pub spec fn Machine.cartons(self) -> [PackedCarton] {
 
 pub spec fn Machine.is_unused(self) -> Bool {
   @armed.is_empty()
+    and @rejected.is_empty()
     and @spilled.is_empty()
     and every carton in @cartons() { carton.label.number == 1 and carton.fruit.is_empty() }
 }
@@ -71,6 +73,7 @@ pub spec fn Machine.confirms(self, reading: Reading) -> Bool {
 pub spec fn Machine.follows(self, was: Machine) -> Bool {
   @crop == was.crop
     and @cups.size == was.cups.size
+    and @bin() == was.bin()
     and @fed >= was.fed
     and @position >= was.position
     and (every label: Label { not was.has_offered(label) or @has_offered(label) })
@@ -83,6 +86,7 @@ pub spec fn Machine.follows(self, was: Machine) -> Bool {
 // The machine has at most armed the command's gate, or swapped its carton for an empty one.
 pub spec fn Machine.has_obeyed(self, was: Machine, command: Command) -> Bool {
   @follows(was)
+    and @rejected == was.rejected
     and @spilled == was.spilled
     and (every gate in @armed { was.armed.has(gate) or command == :fire(gate) })
     and (every carton in @cartons() { carton.fruit.is_empty() or was.cartons().has(carton) })
@@ -93,16 +97,18 @@ pub spec fn Machine.has_obeyed(self, was: Machine, command: Command) -> Bool {
 
 // The fruit that this gate tips, if it's due at this position.
 pub spec fn Machine.tipped_by(self, gate: Gate, position: Int) -> Fruit? {
-  if gate.position == position { @in_cup(position - distance_to_gate(gate.lane)) } else { none }
+  if gate.position == position { @in_cup(position - distance_to_gate(gate.outlet)) } else { none }
 }
 
-// Whether an armed gate tips this fruit into this lane at this position.
-pub spec fn Machine.tips(self, fruit: Fruit, lane: Lane, position: Int) -> Bool {
-  any gate in @armed { gate.lane == lane and @tipped_by(gate, position) == fruit }
+// Whether an armed gate tips this fruit into this outlet at this position.
+pub spec fn Machine.tips(self, fruit: Fruit, outlet: Outlet, position: Int) -> Bool {
+  any gate in @armed {
+    gate.outlet == outlet and @tipped_by(gate, position) == fruit
+  }
 }
 
-// A carton has only gained what its own gate tipped at this position, and a fruit has only been
-// spilled if its lane had no carton ready.
+// A carton or the bin has only gained what its own gate tipped at this position, and a fruit has
+// only been spilled if its lane had no carton ready.
 pub spec fn Machine.has_tipped(self, was: Machine, position: Int) -> Bool {
   @shipped == was.shipped
     and @chutes.size == was.chutes.size
@@ -114,6 +120,9 @@ pub spec fn Machine.has_tipped(self, was: Machine, position: Int) -> Bool {
           was.chutes[at].carton.fruit.has(fruit)
             or was.tips(fruit, chute.carton.label.lane, position)
         }
+    })
+    and (every fruit in @rejected {
+      was.rejected.has(fruit) or was.tips(fruit, was.bin(), position)
     })
     and every fruit in @spilled {
       was.spilled.has(fruit) or any chute in was.chutes {

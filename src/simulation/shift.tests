@@ -79,7 +79,7 @@ test "a cut-off leader goes on choosing beside its successor, and none of that i
 test "the audit notices a gate that no node chose" {
   var shift = Shift(Plan { fruit: 1, crashes: 0 })
   while shift.machine.fed == 0 { shift.step() }
-  gate = Gate { lane: 1, position: shift.machine.position + 13, choice: 999 }
+  gate = Gate { outlet: 1, position: shift.machine.position + 13, choice: 999 }
   shift.audit_gate(gate)
   shift.machine.obey(:fire(gate))
   shift.finish()
@@ -122,7 +122,7 @@ test "the audit of a whole shift notices a bad carton, whether or not it has bee
   // No command gets through, but the first gate is stuck open.
   var shift = Shift(Plan { fruit: 25, crashes: 0, loss: 100 })
   for position in 0..200 {
-    shift.machine.obey(:fire(Gate { lane: 1, position, choice: 0 }))
+    shift.machine.obey(:fire(Gate { outlet: 1, position, choice: 0 }))
   }
 
   while shift.machine.position < 200 { shift.step() }
