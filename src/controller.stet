@@ -5,7 +5,7 @@ part controller_terms
 
 import random
 import ./belt { Position, distance_to_gate }
-import ./grader { Choice, Grader, calls_for }
+import ./grader { Choice, Grader, Setup, calls_for }
 import ./packing { FruitId, Label }
 import ./replica { Entry, Message, Replica }
 import ./safety/controllers { before_takeover, has_proposed, has_stood }
@@ -23,7 +23,7 @@ const gate_notice = 4
 // Times are read from the node's own clock, and are never compared with another node's.
 pub type Controller {
   pub readonly replica: Replica,
-  pub readonly grader: Grader = Grader(),
+  pub readonly grader: Grader,
   rng: random.Rng,
   now: Duration,
   position: Position = 0,
@@ -33,15 +33,20 @@ pub type Controller {
 }
   // Only committed choices are replayed, and each drop comes from one of them.
   claim @grader.applied <= @replica.committed and drops_are_logged(@grader, @replica.log)
-  // The grader's state depends on those choices, and on nothing else.
-  claim identical(replayed(@replica.log, @grader.applied), @grader)
+  // The grader's state depends on its setup and those choices, and on nothing else.
+  claim identical(replayed(@grader.setup, @replica.log, @grader.applied), @grader)
 
 // Starts a node from what's on its disk, and rebuilds the rest by replaying the log.
-pub fn Controller.boot(take replica: Replica, take rng: random.Rng, now: Duration) -> Controller {
-  claim result.has_booted(old replica) and result.position == 0
+pub fn Controller.boot(
+  take setup: Setup,
+  take replica: Replica,
+  take rng: random.Rng,
+  now: Duration,
+) -> Controller {
+  claim result.has_booted(old setup, old replica) and result.position == 0
 
   replica.restart()
-  var controller = Controller { replica, rng, now }
+  var controller = Controller { replica, grader: Grader(setup), rng, now }
   controller.put_off_election()
   controller.catch_up()
   controller

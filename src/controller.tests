@@ -1,6 +1,9 @@
 import ./belt { Weighing }
 import ./packing { Fruit }
 import ./replica { NodeId }
+import ./sizes { standard }
+
+const setup = Setup { sizes: standard }
 
 // The gate of lane 1 is 13 cups from the scale.
 const carton = Label { lane: 1, number: 1 }
@@ -25,7 +28,7 @@ fn talk(edit nodes: List<Controller>, from: NodeId, to: NodeId, after: Duration 
 
 // Node 0 leads, knows of one empty carton, and has weighed a fruit that it has told nobody about.
 fn cluster_with_fruit() -> List<Controller> {
-  var nodes = List.filled_by(3, id => Controller.boot(Replica(id, 3), random.new(id), 0s))
+  var nodes = List.filled_by(3, id => Controller.boot(setup, Replica(id, 3), random.new(id), 0s))
   talk(edit nodes, 0, 1, timeout)
   expect nodes[0].sense(:lane(carton, [])) == []
   talk(edit nodes, 0, 1)
@@ -68,7 +71,7 @@ test "a successor that's too late for a gate fires it on the next lap" {
 test "a restarted node rebuilds its state from its own disk" {
   var nodes = cluster_with_fruit()
   talk(edit nodes, 0, 1)
-  restarted = Controller.boot(nodes[0].replica, random.new(0), 5s)
+  restarted = Controller.boot(setup, nodes[0].replica, random.new(0), 5s)
   expect restarted.grader == nodes[0].grader and restarted.grader.riders.has(1)
   expect not restarted.replica.is_leader()
 }

@@ -7,14 +7,14 @@ fn after(take grader: Grader, choice: Choice) -> Grader? {
   grader
 }
 
-pub spec fn replayed(log: [Entry], count: Int) -> Grader? {
-  if count <= 0 { return Grader() }
-  after(try replayed(log, count - 1), (try log.get(count - 1)).choice)
+pub spec fn replayed(setup: Setup, log: [Entry], count: Int) -> Grader? {
+  if count <= 0 { return Grader(setup) }
+  after(try replayed(setup, log, count - 1), (try log.get(count - 1)).choice)
 }
 
 // Nodes that have replayed the same choices are in identical states.
 pub proof fn same_choices_same_state(a: Controller, b: Controller) {
-  require a.grader.applied == b.grader.applied
+  require identical(a.grader.setup, b.grader.setup), a.grader.applied == b.grader.applied
   require every at in 0..a.grader.applied { a.replica.log[at] == b.replica.log[at] }
 
   claim identical(a.grader, b.grader)
@@ -56,6 +56,11 @@ pub spec fn Controller.may_send(self, command: Command) -> Bool {
 
 // The node has replayed all that it knows to be committed.
 pub spec fn Controller.is_caught_up(self) -> Bool { @grader.applied == @replica.committed }
+
+// The node has the setup that it had, and hasn't fallen behind with its replay.
+spec fn Controller.keeps_up_with(self, was: Controller) -> Bool {
+  identical(@grader.setup, was.grader.setup) and (@is_caught_up() or not was.is_caught_up())
+}
 
 // The commands fire the gate of each fruit that's due to drop within the next four cups.
 spec fn fires_all_due(commands: [Command], grader: Grader, position: Int) -> Bool {
@@ -107,14 +112,16 @@ pub spec fn has_only_proposed(now: Replica, was: State, reading: Reading?) -> Bo
 }
 
 // The node has forgotten its role, and nothing else.
-pub spec fn Controller.has_booted(self, disk: Replica) -> Bool {
-  @is_caught_up() and identical(state_of(@replica), link.as_follower(state_of(disk), disk.term))
+pub spec fn Controller.has_booted(self, setup: Setup, disk: Replica) -> Bool {
+  @is_caught_up()
+    and identical(@grader.setup, setup)
+    and identical(state_of(@replica), link.as_follower(state_of(disk), disk.term))
 }
 
 // Its timers may have had the replica stand and propose, and it only sends what the replica says.
 pub spec fn Controller.has_ticked(self, was: Controller, messages: [Message]) -> Bool {
   candidate = before_takeover(state_of(@replica), state_of(was.replica))
-  (@is_caught_up() or not was.is_caught_up())
+  @keeps_up_with(was)
     and (has_only_proposed(@replica, state_of(was.replica), none)
       or (has_stood(candidate, state_of(was.replica))
         and has_only_proposed(@replica, candidate, none)))
@@ -130,12 +137,12 @@ pub spec fn Controller.has_received(
 ) -> Bool {
   informed = before_takeover(state_of(@replica), state_of(was.replica))
   @is_caught_up()
+    and @keeps_up_with(was)
     and link.is_received(informed, state_of(was.replica), message, reply)
     and has_only_proposed(@replica, informed, none)
 }
 
 // It logged no more than the reading said.
 pub spec fn Controller.has_sensed(self, was: Controller, reading: Reading) -> Bool {
-  (@is_caught_up() or not was.is_caught_up())
-    and has_only_proposed(@replica, state_of(was.replica), reading)
+  @keeps_up_with(was) and has_only_proposed(@replica, state_of(was.replica), reading)
 }

@@ -2,7 +2,10 @@
 // depends on timing reaches it as a Choice, so the same choices always give the same state.
 import ./belt { Position, Weighing, distance_to_gate }
 import ./packing { Fruit, FruitId, Label, Lane, Packing }
-import ./sizes { class_of }
+import ./sizes { Sizes }
+
+// What every node is told before the shift begins.
+pub data Setup { sizes: Sizes }
 
 // What the leader saw happen next: which sensor spoke, or which timer ran out.
 pub type Choice =
@@ -23,6 +26,7 @@ pub data Rider { carton: Label, drop: Drop? }
 pub data Takeover { node: Size, riders: Size, past_gate: Size }
 
 pub type Grader {
+  pub readonly setup: Setup,
   pub readonly packing: Packing = Packing(),
   pub readonly riders: Map<FruitId, Rider> = Map(),
   pub readonly takeovers: List<Takeover> = [],
@@ -32,6 +36,10 @@ pub type Grader {
   // A fruit is only sent to the carton that it was assigned, and that carton is still in its lane.
   claim every id, rider in @riders {
     @packing.assigned.get(id) == rider.carton and @packing.open.has(rider.carton)
+  }
+  // Each carton is packed to one of the shift's sizes.
+  claim every _, carton in @packing.cartons {
+    if carton.class is some(class) { @setup.sizes.classes.has(class) }
   }
 
 // Whether this choice is the weighing that puts this fruit over the lane's gate at this position.
@@ -50,7 +58,10 @@ pub spec fn Grader.will_drop(self, weighing: Weighing) -> Bool {
 
 // Whether the fruit has come around for its carton, or is new and there's room for it.
 pub spec fn Grader.can_place(self, fruit: Fruit) -> Bool {
-  @riders.has(fruit.id) or (not @packing.assigned.has(fruit.id) and @packing.has_room_for(fruit))
+  @riders.has(fruit.id)
+    or (not @packing.assigned.has(fruit.id)
+      and @setup.sizes.class_of(fruit.grams) is some(class)
+      and @packing.has_room_for(class))
 }
 
 // Whether this choice may change a rider's drop: it's news of that fruit, or a takeover that finds
@@ -67,10 +78,10 @@ spec fn affects(choice: Choice, id: FruitId, rider: Rider) -> Bool {
 // Whether this choice finishes the carton: it's the landing of its last fruit, or an idle timer
 // that was set after all of its fruit had landed.
 spec fn Grader.is_finished_by(self, label: Label, choice: Choice) -> Bool {
-  first = @packing.cartons.get(label)?.fruit.first() else return false
+  class = @packing.cartons.get(label)?.class else return false
   match choice {
     :landed(last) => @riders.get(last)?.carton == label
-      and @packing.cartons[label].fruit.size == class_of(first.grams).count
+      and @packing.cartons[label].fruit.size == class.count
       and every id, rider in @riders { id == last or rider.carton != label }
     :carton_idle(idle, landed) => idle == label
       and @packing.cartons[label].fruit.size == landed
@@ -79,10 +90,10 @@ spec fn Grader.is_finished_by(self, label: Label, choice: Choice) -> Bool {
   }
 }
 
-pub fn Grader.new() -> Grader { Grader {} }
+pub fn Grader.new(take setup: Setup) -> Grader { Grader { setup } }
 
 pub fn Grader.apply(edit self, choice: Choice) {
-  claim @applied == old @applied + 1
+  claim @applied == old @applied + 1 and identical(@setup, old @setup)
 
   // No choice, not even a takeover, gives a fruit a different carton.
   claim every id, label in old @packing.assigned { @packing.assigned.get(id) == label }
@@ -165,12 +176,13 @@ pub fn Grader.landed_in(self, label: Label) -> Size {
 
 fn Grader.weigh(edit self, weighing: Weighing) {
   id = weighing.fruit.id
+  class = @setup.sizes.class_of(weighing.fruit.grams) else return
 
   // If the fruit has a carton but isn't riding, it has landed, and this reading came late.
   if @packing.assigned.has(id) and not @riders.has(id) { return }
 
   // With no carton free, the fruit goes around and is weighed again.
-  carton = (@packing.assigned.get(id) else @packing.assign(weighing.fruit)) else return
+  carton = (@packing.assigned.get(id) else @packing.assign(weighing.fruit, class)) else return
   drop = Drop { position: weighing.reaches_gate_at(carton.lane), choice: @applied }
   @riders[id] = Rider { carton, drop }
 }

@@ -1,4 +1,5 @@
 import ./packing { Fruit }
+import ./sizes { standard }
 
 // The gate of lane 1 is 13 cups from the scale.
 const carton = Label { lane: 1, number: 1 }
@@ -9,7 +10,7 @@ fn weighed(id: FruitId, position: Position) -> Choice {
 }
 
 fn replay(choices: [Choice]) -> Grader {
-  var grader = Grader {}
+  var grader = Grader(Setup { sizes: standard })
   for choice in choices { grader.apply(choice) }
   grader
 }

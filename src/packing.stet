@@ -1,5 +1,5 @@
 // Decides which carton each fruit goes in. A fruit that has been given a carton keeps it for good.
-import ./sizes { Grams, SizeClass, class_of }
+import ./sizes { Grams, SizeClass }
 
 pub type FruitId = Size
 pub type Lane = u8
@@ -14,20 +14,20 @@ pub Label is Shown {
 }
 
 // The fruit assigned to one carton. The first of them sets its size class.
-pub type Carton { pub readonly fruit: List<Fruit> = [] }
+pub type Carton { pub readonly class: SizeClass? = none, pub readonly fruit: List<Fruit> = [] }
+  claim (@class is none) == @fruit.is_empty()
   // No carton mixes size classes, or exceeds its count.
-  claim every each in @fruit { class_of(each.grams) == class_of(@fruit[0].grams) }
-  claim every each in @fruit { @fruit.size <= class_of(each.grams).count }
+  claim if @class is some(class) {
+    @fruit.size <= class.count and every each in @fruit { class.fits(each.grams) }
+  }
   // No fruit takes two places in a carton.
   claim every j in 0..@fruit.size {
     every i in 0..j { @fruit[i].id != @fruit[j].id }
   }
 
-pub fn Carton.class(self) -> SizeClass? { @fruit.first().map(first => class_of(first.grams)) }
+pub fn Carton.is_full(self) -> Bool { @class is some(class) and @fruit.size == class.count }
 
-pub fn Carton.is_full(self) -> Bool { @class() is some(class) and @fruit.size == class.count }
-
-fn Carton.wants(self, class: SizeClass) -> Bool { @class() == class and not @is_full() }
+fn Carton.wants(self, class: SizeClass) -> Bool { @class == class and not @is_full() }
 
 pub type Packing {
   pub readonly cartons: Map<Label, Carton> = Map(),
@@ -44,12 +44,11 @@ pub type Packing {
     @cartons.get(label) is some(carton) and any fruit in carton.fruit { fruit.id == id }
   }
 
-// Whether an open carton is empty, or is of this fruit's size and isn't full.
-pub spec fn Packing.has_room_for(self, fruit: Fruit) -> Bool {
-  class = class_of(fruit.grams)
+// Whether an open carton is empty, or is of this size and isn't full.
+pub spec fn Packing.has_room_for(self, class: SizeClass) -> Bool {
   any label in @open {
-    @cartons[label].fruit.size < class.count
-      and every other in @cartons[label].fruit { class_of(other.grams) == class }
+    @cartons[label].fruit.is_empty()
+      or (@cartons[label].class == class and @cartons[label].fruit.size < class.count)
   }
 }
 
@@ -87,27 +86,29 @@ fn Packing.carton_for(self, class: SizeClass) -> Label? {
 }
 
 // Gives a new fruit a place, or returns none if no open carton can take it.
-pub fn Packing.assign(edit self, fruit: Fruit) -> Label? {
-  require not @assigned.has(fruit.id)
+pub fn Packing.assign(edit self, fruit: Fruit, class: SizeClass) -> Label? {
+  require not @assigned.has(fruit.id), class.fits(fruit.grams)
 
   // A fruit is only turned away if each open carton is full or has another size.
   claim (result is none) == every label in old @open {
-    (old @cartons)[label].fruit.any(other => {
-      class_of(other.grams) != class_of(fruit.grams)
-        or (old @cartons)[label].fruit.size == class_of(other.grams).count
-    })
+    (old @cartons)[label].class is some(other)
+      and (other != class or (old @cartons)[label].fruit.size == other.count)
   }
 
   claim if result is some(label) {
-    @open.has(label) and @cartons[label].fruit == (old @cartons)[label].fruit + [fruit]
+    @open.has(label)
+      and @cartons[label].class == class
+      and @cartons[label].fruit == (old @cartons)[label].fruit + [fruit]
   }
 
   claim every other: Label {
     result == other or @cartons.get(other) == (old @cartons).get(other)
   }
 
-  label = try @carton_for(class_of(fruit.grams))
-  @cartons[label].fruit.push(fruit)
+  label = try @carton_for(class)
+  edit carton = @cartons[label]
+  carton.class = class
+  carton.fruit.push(fruit)
   @assigned[fruit.id] = label
   label
 }

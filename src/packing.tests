@@ -1,3 +1,5 @@
+import ./sizes { standard }
+
 const first = Label { lane: 1, number: 1 }
 const second = Label { lane: 2, number: 1 }
 
@@ -7,28 +9,43 @@ fn with_cartons(labels: [Label]) -> Packing {
   packing
 }
 
+fn Packing.offer(edit self, fruit: Fruit) -> Label? {
+  @assign(fruit, standard.class_of(fruit.grams) else panic("the standard sizes have no gaps"))
+}
+
 test "each size gets its own carton, and a size with no carton is turned away" {
   var packing = with_cartons([first, second])
-  expect packing.assign(Fruit { id: 1, grams: 300 }) == first
-  expect packing.assign(Fruit { id: 2, grams: 299 }) == second
-  expect packing.assign(Fruit { id: 3, grams: 350 }) == first
-  expect packing.assign(Fruit { id: 4, grams: 200 }) is none
+  expect packing.offer(Fruit { id: 1, grams: 300 }) == first
+  expect packing.offer(Fruit { id: 2, grams: 299 }) == second
+  expect packing.offer(Fruit { id: 3, grams: 350 }) == first
+  expect packing.offer(Fruit { id: 4, grams: 200 }) is none
   expect not packing.assigned.has(4)
 }
 
 test "a carton takes exactly its count" {
   (grams, count) = each((Grams(320), 12), (270, 14), (240, 16), (210, 18), (190, 20), (150, 24))
   var packing = with_cartons([first, second])
-  for id in 0..count { expect packing.assign(Fruit { id, grams }) == first }
+  for id in 0..count { expect packing.offer(Fruit { id, grams }) == first }
   expect packing.cartons[first].is_full()
-  expect packing.assign(Fruit { id: 99, grams }) == second
+  expect packing.offer(Fruit { id: 99, grams }) == second
 }
 
 test "a closed carton takes no more, even if its arrival is reported again" {
   var packing = with_cartons([first])
-  expect packing.assign(Fruit { id: 1, grams: 300 }) == first
+  expect packing.offer(Fruit { id: 1, grams: 300 }) == first
   packing.close(first)
   packing.add_carton(first)
-  expect packing.assign(Fruit { id: 2, grams: 300 }) is none
+  expect packing.offer(Fruit { id: 2, grams: 300 }) is none
   expect packing.cartons[first].fruit.size == 1
+}
+
+test "a carton takes exactly its count, at either end of the range" {
+  class = SizeClass { count: each(1, 255), lightest: 200, heaviest: 200 }
+  var packing = with_cartons([first])
+  for id in 0..class.count {
+    expect packing.assign(Fruit { id, grams: 200 }, class) == first
+  }
+
+  expect packing.cartons[first].is_full()
+  expect packing.assign(Fruit { id: 999, grams: 200 }, class) is none
 }

@@ -1,19 +1,20 @@
 // Describes a shift. The cartons are the machine's real ones, and not a controller's idea of them.
 import ./simulation/machine { PackedCarton }
 import ./simulation/shift { Event, Shift }
-import ./sizes { class_of }
+import ./sizes { Sizes }
 
 pub fn describe(shift: Shift) -> Text {
+  sizes = shift.setup.sizes
   events = shift.events.map(((time, event)) => "{seconds(time)}: {describe_event(event)}\n")
-  cartons = shift.machine.shipped.map(describe_carton)
-    + shift.machine.unshipped().map(carton => "still in its lane: {describe_carton(carton)}")
+  cartons = shift.machine.shipped.map(carton => describe_carton(carton, sizes))
+    + shift.machine.unshipped().map(carton => "still in its lane: {describe_carton(carton, sizes)}")
   [events.join(""), cartons.join(""), summary(shift)].filter(part => not part.is_empty()).join("\n")
 }
 
 fn summary(shift: Shift) -> Text {
   shipped = shift.machine.shipped
   packed = shipped.sum(carton => carton.fruit.size)
-  short = shipped.count(is_short)
+  short = shipped.count(carton => not carton.is_full(shift.setup.sizes))
   "Shipped {packed} of {shift.plan.fruit} fruit in {seconds(shift.now)}. "
     + "Cartons: {shipped.size - short} full, {short} short. Extra laps: {shift.machine.laps}.\n"
 }
@@ -31,15 +32,10 @@ fn describe_event(event: Event) -> Text {
   }
 }
 
-fn is_short(carton: PackedCarton) -> Bool {
-  first = carton.fruit.first() else return true
-  carton.fruit.size < class_of(first.grams).count
-}
-
-fn describe_carton(carton: PackedCarton) -> Text {
-  first = carton.fruit.first() else return "carton {carton.label}: empty\n"
-  count = class_of(first.grams).count
+fn describe_carton(carton: PackedCarton, sizes: Sizes) -> Text {
+  if carton.fruit.is_empty() { return "carton {carton.label}: empty\n" }
+  size = if carton.class(sizes) is some(class) { "size {class.count}" } else { "no size" }
   grams = carton.fruit.sum(fruit => Int(fruit.grams))
   contents = carton.fruit.map(fruit => "#{fruit.id}:{fruit.grams}g").join(" ")
-  "carton {carton.label}: size {count}, {carton.fruit.size} fruit, {grams} g\n  {contents}\n"
+  "carton {carton.label}: {size}, {carton.fruit.size} fruit, {grams} g\n  {contents}\n"
 }

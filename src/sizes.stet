@@ -1,36 +1,39 @@
-// The size classes of avocados. Each is named for how many fill a 4 kg carton.
+// The size classes of avocados. Each is named for how many fill a carton.
 
-pub type Grams = u16
+pub type Grams = u16 where it >= 1
+pub type Count = u8 where it >= 1
 
-pub table SizeClass | count: Int {
-  size_12           | 12
-  size_14           | 14
-  size_16           | 16
-  size_18           | 18
-  size_20           | 20
-  size_24           | 24
+pub data SizeClass { count: Count, lightest: Grams, heaviest: Grams }
+
+pub fn SizeClass.fits(self, grams: Grams) -> Bool { @lightest <= grams <= @heaviest }
+
+// The classes that a shift grades to. There may be gaps between their weights.
+pub type Sizes { pub readonly classes: List<SizeClass> }
+  // No two share a count or a weight.
+  claim every j, later in @classes {
+    every i in 0..j {
+      @classes[i].count != later.count
+        and (@classes[i].heaviest < later.lightest or later.heaviest < @classes[i].lightest)
+    }
+  }
+
+// The sizes of a 4 kg carton.
+pub const standard = Sizes {
+  classes: [
+    SizeClass { count: 12, lightest: 300, heaviest: 65_535 },
+    SizeClass { count: 14, lightest: 260, heaviest: 299 },
+    SizeClass { count: 16, lightest: 230, heaviest: 259 },
+    SizeClass { count: 18, lightest: 205, heaviest: 229 },
+    SizeClass { count: 20, lightest: 185, heaviest: 204 },
+    SizeClass { count: 24, lightest: 1, heaviest: 184 },
+  ],
 }
 
-pub table class_of(grams: Grams) -> SizeClass {
-  0..=184   => :size_24
-  185..=204 => :size_20
-  205..=229 => :size_18
-  230..=259 => :size_16
-  260..=299 => :size_14
-  else      => :size_12
-}
+pub fn Sizes.class_of(self, grams: Grams) -> SizeClass? {
+  claim if result is some(class) { @classes.has(class) }
+  claim every class in @classes {
+    (result == class) == (class.lightest <= grams <= class.heaviest)
+  }
 
-test class_of {
-  0      => :size_24
-  184    => :size_24
-  185    => :size_20
-  204    => :size_20
-  205    => :size_18
-  229    => :size_18
-  230    => :size_16
-  259    => :size_16
-  260    => :size_14
-  299    => :size_14
-  300    => :size_12
-  65_535 => :size_12
+  @classes.first_where(class => class.fits(grams))
 }

@@ -1,12 +1,11 @@
 // Ties a controller's idea of the cartons to the machine's real ones.
 import ../belt { distance_to_gate }
 import ../controller { Controller, replayed }
-import ../grader { Choice, Grader }
+import ../grader { Choice, Grader, Setup }
 import ../packing { Fruit, Label }
 import ../replica { Entry }
 import ../signals { Command, Gate }
 import ../simulation/machine { Machine, PackedCarton, holds_fed_fruit_once }
-import ../sizes { class_of }
 import ./model { agree }
 
 // Whatever these entries say of the machine really happened.
@@ -39,11 +38,11 @@ spec fn is_informed(grader: Grader, machine: Machine) -> Bool {
     }
 }
 
-proof fn facts_inform(machine: Machine, log: [Entry], count: Int) {
+proof fn facts_inform(machine: Machine, setup: Setup, log: [Entry], count: Int) {
   require are_facts(machine, log)
-  claim if replayed(log, count) is some(grader) { is_informed(grader, machine) }
+  claim if replayed(setup, log, count) is some(grader) { is_informed(grader, machine) }
 
-  if count > 0 { facts_inform(machine, log, count - 1) }
+  if count > 0 { facts_inform(machine, setup, log, count - 1) }
 }
 
 // No assignment has changed, and no carton has opened again.
@@ -54,18 +53,19 @@ pub spec fn carries_on(now: Grader, was: Grader) -> Bool {
     }
 }
 
-proof fn replay_carries_on(log: [Entry], later: Int, earlier: Int) {
+proof fn replay_carries_on(setup: Setup, log: [Entry], later: Int, earlier: Int) {
   require 0 <= earlier <= later
-  claim if replayed(log, later) is some(now) {
-    replayed(log, earlier) is some(was) and carries_on(now, was)
+  claim if replayed(setup, log, later) is some(now) {
+    replayed(setup, log, earlier) is some(was) and carries_on(now, was)
   }
 
-  if later > earlier { replay_carries_on(log, later - 1, earlier) }
+  if later > earlier { replay_carries_on(setup, log, later - 1, earlier) }
 }
 
 // This node has replayed all that the other has, and perhaps more.
 pub spec fn is_ahead(node: Controller, other: Controller) -> Bool {
-  node.grader.applied >= other.grader.applied
+  identical(node.grader.setup, other.grader.setup)
+    and node.grader.applied >= other.grader.applied
     and agree(node.replica.log, other.replica.log, other.grader.applied)
 }
 
@@ -104,8 +104,13 @@ pub proof fn hand_on(machine: Machine, node: Controller, earlier: Controller) {
     matches(machine, node)
   }
 
-  replay_carries_on(node.replica.log, node.grader.applied, earlier.grader.applied)
-  prove identical(replayed(node.replica.log, earlier.grader.applied), earlier.grader)
+  replay_carries_on(
+    node.grader.setup, node.replica.log, node.grader.applied, earlier.grader.applied,
+  )
+  prove identical(
+    replayed(node.grader.setup, node.replica.log, earlier.grader.applied),
+    earlier.grader,
+  )
 }
 
 pub proof fn obey(now: Machine, was: Machine, node: Controller, command: Command) {
@@ -121,7 +126,7 @@ pub proof fn carton_waits(machine: Machine, node: Controller, fruit: Fruit, labe
   require node.grader.packing.assigned.get(fruit.id) == label
   claim machine.is_offering(label)
 
-  facts_inform(machine, node.replica.log, node.grader.applied)
+  facts_inform(machine, node.grader.setup, node.replica.log, node.grader.applied)
 }
 
 proof fn own_carton_is_below(machine: Machine, node: Controller, fruit: Fruit, gate: Gate) {
@@ -131,7 +136,7 @@ proof fn own_carton_is_below(machine: Machine, node: Controller, fruit: Fruit, g
     and carton.lane == gate.outlet
     and machine.is_offering(carton)
 
-  facts_inform(machine, node.replica.log, node.grader.applied)
+  facts_inform(machine, node.grader.setup, node.replica.log, node.grader.applied)
   prove is_fact(machine, node.replica.log[gate.choice].choice)
 
   if node.grader.packing.assigned.get(fruit.id) is some(carton) {
@@ -162,11 +167,12 @@ pub proof fn advance(now: Machine, was: Machine, node: Controller) {
 pub proof fn real_carton_is_good(machine: Machine, node: Controller, carton: PackedCarton) {
   require matches(machine, node), machine.cartons().has(carton)
   claim every fruit in carton.fruit {
-    class_of(fruit.grams) == class_of(carton.fruit[0].grams)
-      and carton.fruit.size <= class_of(fruit.grams).count
+    node.grader.setup.sizes.class_of(fruit.grams) is some(class)
+      and class.fits(carton.fruit[0].grams)
+      and carton.fruit.size <= class.count
   }
 
-  facts_inform(machine, node.replica.log, node.grader.applied)
+  facts_inform(machine, node.grader.setup, node.replica.log, node.grader.applied)
   holds_fed_fruit_once(machine, carton)
   if node.grader.packing.cartons.get(carton.label) is some(planned) {
     prove every fruit in carton.fruit { planned.fruit.has(fruit) }

@@ -2,6 +2,7 @@
 part turns
 
 import ../controller { Controller, has_only_proposed }
+import ../grader { Setup }
 import ../replica { Message, NodeId, Replica }
 import ../signals { Command, Reading }
 import ../simulation/machine { Machine }
@@ -15,6 +16,9 @@ import ./model { World, agree, is_decided, is_sound }
 // What the proof remembers: the model of the cluster, and a copy of the controller that has
 // replayed the most, which may have crashed since.
 pub spec data History { world: World, furthest: Controller }
+
+// Every node has this setup, all through the shift.
+pub spec fn History.setup(self) -> Setup { @furthest.grader.setup }
 
 pub spec fn disk_of(node: Node) -> Replica {
   match node {
@@ -38,7 +42,9 @@ spec fn is_in_step(history: History, machine: Machine, node: Node) -> Bool {
   represents(history.world, state_of(disk))
     and are_facts(machine, disk.log)
     and disk.committed <= history.furthest.grader.applied
-    and if node is :running(controller) { controller.is_caught_up() }
+    and if node is :running(controller) {
+      controller.is_caught_up() and identical(controller.grader.setup, history.setup())
+    }
 }
 
 pub spec fn holds(history: History, machine: Machine, nodes: [Node]) -> Bool {
@@ -67,15 +73,17 @@ pub spec fn keeps_packets(now: History, machine: Machine, was: History, before: 
   }
 }
 
-pub spec fn at_start(machine: Machine, nodes: [Node]) -> History {
+pub spec fn at_start(setup: Setup, machine: Machine, nodes: [Node]) -> History {
   opaque
 
   require machine.is_unused(), nodes.size > 0
   require every id, node in nodes {
-    node is :running(controller) and is_blank(controller.replica, id, nodes.size)
+    node is :running(controller)
+      and is_blank(controller.replica, id, nodes.size)
+      and identical(controller.grader.setup, setup)
   }
 
-  claim holds(result, machine, nodes)
+  claim holds(result, machine, nodes) and identical(result.setup(), setup)
 
   :running(first) = nodes[0] else never
   History { world: model.at_start(Size(nodes.size)), furthest: first }
@@ -92,7 +100,9 @@ pub spec fn is_blank(replica: Replica, id: Int, nodes: Int) -> Bool {
 
 // Whatever is decided agrees with whatever else is.
 proof fn replays_agree(world: World, a: Controller, b: Controller) {
-  require is_sound(world), a.grader.applied >= b.grader.applied
+  require is_sound(world),
+    identical(a.grader.setup, b.grader.setup),
+    a.grader.applied >= b.grader.applied
   require is_decided(world, a.replica.log, a.grader.applied, a.replica.term)
   require is_decided(world, b.replica.log, b.grader.applied, b.replica.term)
   claim is_ahead(a, b)
@@ -188,8 +198,10 @@ spec fn with_move(
   require holds(history, machine, were), is_turn_of(node.replica.id, nodes, were)
   require nodes[node.replica.id] is :running(it) and identical(it, node)
   require is_step(world, history.world, state_of(node.replica))
+  require identical(node.grader.setup, history.setup())
   require node.is_caught_up(), are_facts(machine, node.replica.log)
   claim holds(result, machine, nodes) and keeps_packets(result, machine, history, machine)
+  claim identical(result.setup(), history.setup())
   claim identical(result.world, world) and is_ahead(result.furthest, node)
 
   was = history.furthest
@@ -233,8 +245,9 @@ pub spec fn restart(
   require holds(history, machine, were), is_turn_of(id, nodes, were)
   require nodes.get(id) is some(:running(node))
     and were.get(id) is some(was)
-    and node.has_booted(disk_of(was))
+    and node.has_booted(history.setup(), disk_of(was))
   claim holds(result, machine, nodes) and keeps_packets(result, machine, history, machine)
+  claim identical(result.setup(), history.setup())
 
   :running(node) = nodes[id] else return history
   world = link.step_down(history.world, state_of(disk_of(were[id])), node.replica.term)

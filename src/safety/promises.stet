@@ -6,7 +6,6 @@ import ../replica { NodeId }
 import ../signals { Gate }
 import ../simulation/machine { PackedCarton }
 import ../simulation/shift { Shift }
-import ../sizes { class_of }
 import ./cartons
 import ./cluster { Cluster }
 import ./history { disk_of, is_running }
@@ -16,9 +15,9 @@ import ./model
 pub proof fn real_cartons_keep_the_rules(shift: Shift, carton: PackedCarton) {
   require shift.machine.cartons().has(carton)
 
-  claim every fruit in carton.fruit {
-    class_of(fruit.grams) == class_of(carton.fruit[0].grams)
-      and carton.fruit.size <= class_of(fruit.grams).count
+  claim carton.fruit.is_empty() or any class in shift.setup.sizes.classes {
+    carton.fruit.size <= class.count
+      and every fruit in carton.fruit { class.lightest <= fruit.grams <= class.heaviest }
   }
 
   cartons.real_carton_is_good(shift.machine, shift.history.furthest, carton)
@@ -139,6 +138,7 @@ pub proof fn followers_match(
   b: Controller,
 ) {
   require is_node(group, a_id, a), is_node(group, b_id, b), a.grader.applied == b.grader.applied
+  require identical(a.grader.setup, b.grader.setup)
 
   claim identical(a.grader, b.grader)
 

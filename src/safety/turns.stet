@@ -21,10 +21,12 @@ spec fn with_proposals(
 
   require holds(history, machine, were), is_turn_of(middle.id, nodes, were)
   require is_running(nodes, middle.id, node), node.is_caught_up()
+  require identical(node.grader.setup, history.setup())
   require is_step(world, history.world, middle), are_facts(machine, middle.log)
   require has_only_proposed(node.replica, middle, reading)
   require if reading is some(heard) { machine.confirms(heard) }
   claim holds(result, machine, nodes) and keeps_packets(result, machine, history, machine)
+  claim identical(result.setup(), history.setup())
   claim model.follows(result.world, world) and is_ahead(result.furthest, node)
 
   after = controllers.propose(world, middle, state_of(node.replica))
@@ -48,6 +50,7 @@ pub spec fn tick(
     and nodes.get(id) is some(:running(node))
     and node.has_ticked(was, messages)
   claim holds(result, machine, nodes) and keeps_packets(result, machine, history, machine)
+  claim identical(result.setup(), history.setup())
   claim every message in messages { is_genuine(result, machine, :message(message)) }
 
   :running(node) = nodes[id] else return history
@@ -86,6 +89,7 @@ pub spec fn receive(
     and nodes.get(message.to) is some(:running(node))
     and node.has_received(was, message, reply)
   claim holds(result, machine, nodes) and keeps_packets(result, machine, history, machine)
+  claim identical(result.setup(), history.setup())
   claim if reply is some(answer) { is_genuine(result, machine, :message(answer)) }
 
   :running(node) = nodes[message.to] else return history
@@ -116,6 +120,7 @@ pub spec fn sense(
     and node.has_sensed(was, reading)
     and every command in commands { node.may_send(command) }
   claim holds(result, machine, nodes) and keeps_packets(result, machine, history, machine)
+  claim identical(result.setup(), history.setup())
   claim every command in commands { is_genuine(result, machine, :command(command)) }
 
   :running(node) = nodes[id] else return history

@@ -4,7 +4,7 @@ import ../grader { Grader }
 import ../packing { FruitId, Label }
 import ../replica { Entry }
 import ../signals { Gate }
-import ../sizes { class_of }
+import ../sizes { Sizes }
 import ./machine { PackedCarton }
 
 pub type Violation =
@@ -34,9 +34,13 @@ pub fn supports(log: [Entry], gate: Gate) -> Bool {
     and weighing.position + distance_to_gate(gate.outlet) == gate.position
 }
 
-pub fn check_carton(carton: PackedCarton, assigned: Map<FruitId, Label>) -> List<Violation> {
+pub fn check_carton(
+  carton: PackedCarton,
+  sizes: Sizes,
+  assigned: Map<FruitId, Label>,
+) -> List<Violation> {
   var violations = List<Violation>()
-  classes = Set.of(carton.fruit.map(fruit => class_of(fruit.grams)))
+  classes = Set.of(carton.fruit.filter_map(fruit => sizes.class_of(fruit.grams)))
   if classes.size > 1 { violations.push(:mixed_sizes(carton.label)) }
   if classes.any(class => carton.fruit.size > class.count) {
     violations.push(:overfilled(carton.label))

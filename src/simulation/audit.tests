@@ -1,18 +1,24 @@
 import ../belt { Weighing }
-import ../grader { Choice }
+import ../grader { Choice, Setup }
 import ../packing { Fruit }
+import ../sizes { Grams, standard }
 
+const setup = Setup { sizes: standard }
 const label = Label { lane: 1, number: 1 }
 
 // Checks a carton of these weights, all but `strays` of which were assigned to it.
-fn check(weights: [u16], strays: Size = 0) -> List<Violation> {
+fn check(weights: [Grams], strays: Size = 0) -> List<Violation> {
   fruit = List.filled_by(weights.size, id => Fruit { id, grams: weights[id] })
-  check_carton(PackedCarton { label, fruit }, Map.of(fruit[strays..], it => (it.id, label)))
+  check_carton(
+    PackedCarton { label, fruit },
+    standard,
+    Map.of(fruit[strays..], it => (it.id, label)),
+  )
 }
 
 test "each kind of bad carton is found" {
-  expect check(List.filled(12, u16(300))) == []
-  expect check(List.filled(13, u16(300))) == [:overfilled(label)]
+  expect check(List.filled(12, Grams(300))) == []
+  expect check(List.filled(13, Grams(300))) == [:overfilled(label)]
   expect check([300, 299]) == [:mixed_sizes(label)]
   expect check([300, 300], strays: 1) == [:wrong_carton(0, label)]
 }
@@ -28,14 +34,14 @@ test "a gate is only supported by the weighing that puts a fruit over it" {
 }
 
 test "a node that's behind hasn't diverged, but one that replayed another choice has" {
-  var a = Grader(), b = Grader()
+  var a = Grader(setup), b = Grader(setup)
   a.apply(:carton_ready(label))
   expect not have_diverged(a, b)
   b.apply(:landed(1))
   expect have_diverged(a, b)
 }
 
-fn weighed(id: FruitId, grams: u16, position: Size) -> Choice {
+fn weighed(id: FruitId, grams: Grams, position: Size) -> Choice {
   :weighed(Weighing { fruit: Fruit { id, grams }, position })
 }
 
@@ -51,7 +57,7 @@ test "the quick comparison sees whatever the latest choice changed" {
     :took_over(0, 0),
     :took_over(1, 0),
   ]
-  var a = Grader()
+  var a = Grader(setup)
   a.apply(:carton_ready(label))
   a.apply(weighed(1, 300, 1))
   if each(false, true) { a.apply(:landed(1)) }

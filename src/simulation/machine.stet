@@ -6,7 +6,7 @@ import random
 import ../belt { Outlet, Position, Weighing, bin_outlet, cup_count, distance_to_gate }
 import ../packing { Fruit, FruitId, Label, Lane }
 import ../signals { Command, Gate, Reading }
-import ../sizes { Grams }
+import ../sizes { Grams, SizeClass, Sizes }
 
 const percent_of_cups_fed = 70
 const cups_before_feeding = 20  // This gives the controllers time to elect a leader.
@@ -15,6 +15,15 @@ const cups_between_lane_readings = 10
 
 // A real carton, and the fruit that has dropped into it.
 pub data PackedCarton { label: Label, fruit: List<Fruit> = [] }
+
+// A carton goes by the size of its first fruit. It only ships without one if a rule was broken.
+pub fn PackedCarton.class(self, sizes: Sizes) -> SizeClass? {
+  sizes.class_of((try @fruit.first()).grams)
+}
+
+pub fn PackedCarton.is_full(self, sizes: Sizes) -> Bool {
+  @class(sizes) is some(class) and @fruit.size >= class.count
+}
 
 // A lane has no carton until the belt reaches `ready_at`.
 data Chute { carton: PackedCarton, ready_at: Position }

@@ -3,12 +3,12 @@ import cli
 import random
 import ../belt { time_per_cup }
 import ../controller { Controller }
-import ../grader { Grader, Takeover }
+import ../grader { Grader, Setup, Takeover }
 import ../packing { Lane }
 import ../replica { Message, NodeId, Replica }
 import ../safety/history { History, is_genuine }
 import ../signals { Command, Gate, Reading }
-import ../sizes { Grams }
+import ../sizes { Grams, Sizes, standard }
 import ./audit { Violation }
 import ./faults { Fault, Planned }
 import ./machine { Machine }
@@ -55,6 +55,7 @@ pub type Event =
 
 pub type Shift {
   pub readonly plan: Plan,
+  pub readonly setup: Setup,
   pub readonly now: Duration = 0s,
   pub readonly machine: Machine,
   pub readonly nodes: List<Node>,
@@ -74,21 +75,23 @@ pub type Shift {
 }
   // safety/promises.stet says what follows from these.
   claim @machine.crop.size == @plan.fruit
-  claim history.holds(@history, @machine, @nodes)
+  claim history.holds(@history, @machine, @nodes) and identical(@history.setup(), @setup)
   claim every packet in @network.packets() { is_genuine(@history, @machine, packet) }
 
-pub fn Shift.new(plan: Plan) -> Shift {
+pub fn Shift.new(plan: Plan, sizes: Sizes = standard) -> Shift {
+  setup = Setup { sizes }
   var rng = random.new(plan.seed)
   crop = List.filled_by(plan.fruit, _ => Grams(130 + rng.below(111) + rng.below(111)))
   machine = Machine(crop, Lane(plan.lanes), random.new(rng.next()))
   network = Network(plan.loss, random.new(rng.next()))
-  nodes = List.filled_by(plan.nodes, id => boot(Replica(id, plan.nodes), edit rng, 0s))
+  nodes = List.filled_by(plan.nodes, id => boot(setup, Replica(id, plan.nodes), edit rng, 0s))
   faults_to_come =
     faults.schedule(plan.fruit, plan.crashes, plan.partitions, plan.blackouts, edit rng)
   cut_off_until = List.filled(plan.nodes, 0s)
   compare_at = List.filled(plan.nodes, 0s)
   Shift {
     plan,
+    setup,
     machine,
     nodes,
     network,
@@ -96,18 +99,18 @@ pub fn Shift.new(plan: Plan) -> Shift {
     faults_to_come,
     cut_off_until,
     compare_at,
-    history: proof_only(history.at_start(machine, nodes)),
+    history: proof_only(history.at_start(setup, machine, nodes)),
   }
 }
 
-fn boot(take disk: Replica, edit rng: random.Rng, now: Duration) -> Node {
-  claim result is :running(node) and node.has_booted(old disk)
+fn boot(setup: Setup, take disk: Replica, edit rng: random.Rng, now: Duration) -> Node {
+  claim result is :running(node) and node.has_booted(setup, old disk)
 
-  :running(Controller.boot(disk, random.new(rng.next()), now))
+  :running(Controller.boot(setup, disk, random.new(rng.next()), now))
 }
 
-pub fn run(plan: Plan) -> Shift {
-  var shift = Shift(plan)
+pub fn run(plan: Plan, sizes: Sizes = standard) -> Shift {
+  var shift = Shift(plan, sizes)
   shift.finish()
   shift
 }
@@ -178,7 +181,7 @@ fn Shift.tick(edit self, id: NodeId) {
       for message in take messages { @network.send(:message(message), @now) }
     }
     :down(disk, until) => if @now >= until {
-      @nodes[id] = boot(copy disk, edit @rng, @now)
+      @nodes[id] = boot(@setup, copy disk, edit @rng, @now)
       @history = proof_only(history.restart(@history, @machine, @nodes, old @nodes, id))
       @events.push((@now, :restarted(id)))
     }
@@ -298,10 +301,10 @@ fn Shift.audit_states(edit self) {
 // Compares the real cartons with a fresh replay of the longest committed log.
 fn Shift.audit_cartons(edit self) {
   node = @nodes.max_by(node => node.replica().committed) else panic("a plan has at least one node")
-  var grader = Grader()
+  var grader = Grader(copy @setup)
   for entry in node.replica().log[..node.replica().committed] { grader.apply(entry.choice) }
   for carton in @machine.shipped + @machine.unshipped() {
-    @violations.append(audit.check_carton(carton, grader.packing.assigned))
+    @violations.append(audit.check_carton(carton, @setup.sizes, grader.packing.assigned))
   }
 
   for fruit in @machine.spilled { @violations.push(:spilled(fruit.id)) }

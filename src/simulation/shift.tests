@@ -1,7 +1,6 @@
 import ../grader { Choice }
 import ../packing { FruitId, Label }
 import ../replica { Append, Mark, Term }
-import ../sizes { class_of }
 
 fn Shift.shipped_ids(self) -> List<Size> {
   @machine.shipped.flat_map(carton => carton.fruit.map(fruit => fruit.id)).sorted()
@@ -141,7 +140,7 @@ fn Shift.forge_disk(edit self, id: NodeId, choice: Choice) -> Choice {
   entries[0].choice = choice
   append = Append { after: Mark { size: 0, term: 0 }, entries, committed: was.committed }
   _ = disk.receive(Message { from: id, to: id, term: was.term, body: :append(append) })
-  @nodes[id] = boot(disk, edit @rng, @now)
+  @nodes[id] = boot(@setup, disk, edit @rng, @now)
   was.log[0].choice
 }
 
@@ -244,9 +243,7 @@ test "whatever fails, a short carton only leaves 15 seconds or more after its la
 
     for carton in shift.machine.shipped[shipped_before..] {
       last = carton.fruit.last() else panic("an empty carton was shipped")
-      if carton.fruit.size < class_of(last.grams).count {
-        expect shift.now - landed_at[last.id] >= 15s
-      }
+      if not carton.is_full(standard) { expect shift.now - landed_at[last.id] >= 15s }
     }
   }
 
@@ -324,11 +321,11 @@ fn standing(node: Node) -> Standing {
 
 // The takeover that this node has just learned is stored, if it was leading in that term, and what
 // it found on the belt.
-fn completed_since(before: Standing, node: Replica) -> (Term, Takeover)? {
+fn completed_since(setup: Setup, before: Standing, node: Replica) -> (Term, Takeover)? {
   term = try (if node.is_leader() { node.term } else { before.leads_in })
   for at in before.committed..node.committed {
     if node.log[at].term == term and node.log[at].choice is :took_over(_, _) {
-      var grader = Grader()
+      var grader = Grader(setup)
       for entry in node.log[..at + 1] { grader.apply(entry.choice) }
       return (term, try grader.takeovers.last())
     }
@@ -364,7 +361,8 @@ test "whatever fails, a takeover is shown just when its own node completes it" (
     // Of those that were completed at this moment, the latest is due, unless it's out of date.
     var due = List<Takeover>()
     for id, node in shift.nodes {
-      if completed_since(before[id], node.replica()) is some((term, found)) and term > shown_term {
+      if completed_since(shift.setup, before[id], node.replica()) is some((term, found))
+          and term > shown_term {
         expect found.node == id
         (shown_term, due) = (term, [found])
       }
