@@ -37,3 +37,37 @@ pub fn Sizes.class_of(self, grams: Grams) -> SizeClass? {
 
   @classes.first_where(class => class.fits(grams))
 }
+
+// Why a class can't be one of the sizes.
+pub type Clash = backwards | same_count(Count) | shares_weights_with(Count)
+
+pub Clash is Shown {
+  fn text(self) -> Text {
+    match self {
+      :backwards => "the lightest weight exceeds the heaviest"
+      :same_count(count) => "there's already a size {count}"
+      :shares_weights_with(count) => "the weights overlap those of size {count}"
+    }
+  }
+}
+
+pub fn Sizes.new() -> Sizes { Sizes { classes: [] } }
+
+pub fn Sizes.add(edit self, class: SizeClass) {
+  claim @classes == if succeeds { old @classes + [class] } else { old @classes }
+  claim succeeds
+    == (class.lightest <= class.heaviest and every other in old @classes {
+      other.count != class.count
+        and (other.heaviest < class.lightest or class.heaviest < other.lightest)
+    })
+
+  if class.lightest > class.heaviest { fail Clash.backwards }
+  for other in @classes {
+    if other.count == class.count { fail Clash.same_count(other.count) }
+    if other.lightest <= class.heaviest and class.lightest <= other.heaviest {
+      fail Clash.shares_weights_with(other.count)
+    }
+  }
+
+  @classes.push(class)
+}

@@ -1,0 +1,72 @@
+import ./sizes { standard }
+
+test "the standard sizes can be spelled out" {
+  expect parse_sizes("12 300 65535\n14 260 299\n16 230 259\n18 205 229\n20 185 204\n24 1 184\n")
+    == standard
+}
+
+test "blank lines, comments, padding and Windows line ends are skipped" {
+  text = "\u{feff}# count, lightest, heaviest\r\n4 200 249\r\n\r\n  255\t150  189 \r\n \t\n # 2\n1 500 500"
+  expect parse_sizes(text).classes == [
+    SizeClass { count: 4, lightest: 200, heaviest: 249 },
+    SizeClass { count: 255, lightest: 150, heaviest: 189 },
+    SizeClass { count: 1, lightest: 500, heaviest: 500 },
+  ]
+}
+
+test "a comment needn't be UTF-8" {
+  expect parse_sizes(concat(["# gr", [0xf6, 0xdf], "e\n48 213 269"])).classes.size == 1
+}
+
+test "a file with no sizes is wrong, but none of its lines is" {
+  expect parse_sizes(each("", "\n", "# 48 213 269\n")) fails Mistake { line: none, .. }
+}
+
+test "a size is three whole numbers, each in its range" {
+  wrong = each(
+    "48 213",
+    "48 213 269 1",
+    "48 213 269 # large",
+    "48,213,269",
+    "48\r213 269",
+    "84 x 134",
+    "+48 213 269",
+    "48 -1 269",
+    "48 213 269.0",
+    "0 213 269",
+    "256 213 269",
+    "48 0 269",
+    "48 213 65536",
+    "48 213 99999999999999999999",
+    "48 214 213",
+  )
+  expect parse_sizes("# sizes\n\n{wrong}\nalso wrong\n") fails Mistake { line: some(3), .. }
+}
+
+type Small = Int where 1 <= it <= 12
+
+// The model lists each count and each weight that's taken.
+test "the first line that repeats a count or a weight is the wrong one" (
+  lines: List<(Small, Small, Small)>,
+) {
+  var text = "", counts = Set<Int>(), owners = Map<Int, Int>()
+  for at, (count, start, width) in lines {
+    (lightest, heaviest) = (5 * start, 5 * start + width / 2)
+    text.add("{count} {lightest} {heaviest}\n")
+    var is_clash = not counts.add(count)
+    for grams in lightest..=heaviest {
+      if owners.has(grams) { is_clash = true }
+      owners[grams] = count
+    }
+
+    if is_clash {
+      expect parse_sizes("{text}wrong") fails Mistake { line: some(line), .. } and line == at + 1
+      return
+    }
+
+    sizes = parse_sizes(text)
+    for grams in 1..70 {
+      expect sizes.class_of(Grams(grams)).map(class => Int(class.count)) == owners.get(grams)
+    }
+  }
+}
