@@ -4,8 +4,8 @@
 part controller_terms
 
 import random
-import ./belt { Position, distance_to_gate }
-import ./grader { Choice, Grader, Setup, calls_for }
+import ./belt { Outlet, Position, distance_to_gate }
+import ./grader { Choice, Drop, Grader, Setup, calls_for, is_reject }
 import ./packing { FruitId, Label }
 import ./replica { Entry, Message, Replica }
 import ./safety/controllers { before_takeover, has_proposed, has_stood }
@@ -138,14 +138,24 @@ fn Controller.gates_due(self) -> List<Command> {
 
   var commands = List<Command>()
   for _, rider in @grader.riders {
-    drop = rider.drop else continue
-    if @position < drop.position <= @position + gate_notice {
-      gate = Gate { outlet: rider.carton.lane, position: drop.position, choice: drop.choice }
-      commands.push(:fire(gate))
+    if rider.drop is some(drop) and @is_due(drop) {
+      commands.push(command_for(rider.carton.lane, drop))
     }
   }
 
+  for _, drop in @grader.rejects {
+    if @is_due(drop) { commands.push(command_for(@grader.setup.bin(), drop)) }
+  }
+
   commands
+}
+
+fn Controller.is_due(self, drop: Drop) -> Bool {
+  @position < drop.position <= @position + gate_notice
+}
+
+fn command_for(outlet: Outlet, drop: Drop) -> Command {
+  :fire(Gate { outlet, position: drop.position, choice: drop.choice })
 }
 
 // A lane repeats its reading, so a successor learns of whatever landed while nobody was leading.

@@ -1,18 +1,19 @@
 import ./belt { Weighing }
+import ./input { parse_sizes }
 import ./packing { Fruit }
 import ./replica { NodeId }
-import ./sizes { standard }
+import ./sizes { Grams }
 
-const setup = Setup { sizes: standard }
+const setup = Setup { sizes: parse_sizes("12 300 400"), lanes: 1 }
 
-// The gate of lane 1 is 13 cups from the scale.
+// The gate of lane 1 is 13 cups from the scale, and the bin's is 16.
 const carton = Label { lane: 1, number: 1 }
 
 // Longer than any election timeout.
 const timeout = 1s
 
-fn weighed(id: FruitId, position: Position) -> Reading {
-  :weighed(Weighing { fruit: Fruit { id, grams: 320 }, position })
+fn weighed(id: FruitId, position: Position, grams: Grams = 320) -> Reading {
+  :weighed(Weighing { fruit: Fruit { id, grams }, position })
 }
 
 fn fire(position: Int, choice: Size) -> Command { :fire(Gate { outlet: 1, position, choice }) }
@@ -27,12 +28,12 @@ fn talk(edit nodes: List<Controller>, from: NodeId, to: NodeId, after: Duration 
 }
 
 // Node 0 leads, knows of one empty carton, and has weighed a fruit that it has told nobody about.
-fn cluster_with_fruit() -> List<Controller> {
+fn cluster_with_fruit(grams: Grams = 320) -> List<Controller> {
   var nodes = List.filled_by(3, id => Controller.boot(setup, Replica(id, 3), random.new(id), 0s))
   talk(edit nodes, 0, 1, timeout)
   expect nodes[0].sense(:lane(carton, [])) == []
   talk(edit nodes, 0, 1)
-  expect nodes[0].sense(weighed(1, 100)) == []
+  expect nodes[0].sense(weighed(1, 100, grams)) == []
   nodes
 }
 
@@ -122,4 +123,16 @@ test "a successor's overdue timer doesn't close a carton that has just had a lan
   expect nodes[1].sense(:lane(carton, [1, 2])) == []
   talk(edit nodes, 1, 2, 15s)
   expect nodes[1].sense(:lane(carton, [1, 2])) == [:eject(carton)]
+}
+
+test "the bin's gate waits for a majority too, and a successor fires it" {
+  to_bin: Command = :fire(Gate { outlet: 2, position: 116, choice: 2 })
+  var nodes = cluster_with_fruit(grams: 401)
+  expect nodes[0].sense(:belt_at(112)) == []
+  talk(edit nodes, 0, 1)
+  expect nodes[0].sense(:belt_at(113)) == [to_bin]
+  talk(edit nodes, 1, 2, timeout)
+  for _ in 0..2 { talk(edit nodes, 1, 2) }
+  expect nodes[1].sense(:belt_at(115)) == [to_bin]
+  expect nodes[1].sense(:belt_at(116)) == []
 }

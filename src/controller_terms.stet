@@ -21,23 +21,30 @@ pub proof fn same_choices_same_state(a: Controller, b: Controller) {
 }
 
 spec fn drops_are_logged(grader: Grader, log: [Entry]) -> Bool {
-  every id, rider in grader.riders {
+  (every id, rider in grader.riders {
     if rider.drop is some(drop) {
       drop.choice < grader.applied <= log.size
         and calls_for(log[drop.choice].choice, id, rider.carton.lane, drop.position)
     }
-  }
+  })
+    and every id, drop in grader.rejects {
+      drop.choice < grader.applied <= log.size
+        and is_reject(log[drop.choice].choice, grader.setup.sizes)
+        and calls_for(log[drop.choice].choice, id, grader.setup.bin(), drop.position)
+    }
 }
 
 // The gate is fired for a committed choice, and tips that choice's fruit into its own carton's
-// lane.
+// lane, or into the bin if it fits no size.
 pub spec fn Controller.may_fire(self, gate: Gate) -> Bool {
   gate.choice < @replica.committed
     and @replica.log[gate.choice].choice is :weighed(weighing)
     and gate.position == weighing.position + distance_to_gate(gate.outlet)
-    and @grader.packing.assigned.get(weighing.fruit.id) is some(carton)
-    and carton.lane == gate.outlet
-    and @grader.packing.open.has(carton)
+    and ((gate.outlet == @grader.setup.bin()
+        and @grader.setup.sizes.class_of(weighing.fruit.grams) is none)
+      or (@grader.packing.assigned.get(weighing.fruit.id) is some(carton)
+        and carton.lane == gate.outlet
+        and @grader.packing.open.has(carton)))
 }
 
 // The carton has been closed, and no fruit is on its way to it.
@@ -64,14 +71,17 @@ spec fn Controller.keeps_up_with(self, was: Controller) -> Bool {
 
 // The commands fire the gate of each fruit that's due to drop within the next four cups.
 spec fn fires_all_due(commands: [Command], grader: Grader, position: Int) -> Bool {
-  every _, rider in grader.riders {
-    if rider.drop is some(drop) and position < drop.position <= position + 4 {
-      commands.has(:fire(Gate {
-        outlet: rider.carton.lane,
-        position: drop.position,
-        choice: drop.choice,
-      }))
+  (every _, rider in grader.riders {
+    if rider.drop is some(drop) { fires_if_due(commands, rider.carton.lane, drop, position) }
+  })
+    and every _, drop in grader.rejects {
+      fires_if_due(commands, grader.setup.bin(), drop, position)
     }
+}
+
+spec fn fires_if_due(commands: [Command], outlet: Outlet, drop: Drop, position: Int) -> Bool {
+  if position < drop.position <= position + 4 {
+    commands.has(:fire(Gate { outlet, position: drop.position, choice: drop.choice }))
   }
 }
 

@@ -1,11 +1,13 @@
 // The state that every controller rebuilds from the log. It reads no clock and no sensor: all that
 // depends on timing reaches it as a Choice, so the same choices always give the same state.
-import ./belt { Position, Weighing, distance_to_gate }
+import ./belt { Outlet, Position, Weighing, bin_outlet, distance_to_gate }
 import ./packing { Fruit, FruitId, Label, Lane, Packing }
 import ./sizes { Sizes }
 
 // What every node is told before the shift begins.
-pub data Setup { sizes: Sizes }
+pub data Setup { sizes: Sizes, lanes: Lane }
+
+pub fn Setup.bin(self) -> Outlet { bin_outlet(@lanes) }
 
 // What the leader saw happen next: which sensor spoke, or which timer ran out.
 pub type Choice =
@@ -29,6 +31,9 @@ pub type Grader {
   pub readonly setup: Setup,
   pub readonly packing: Packing = Packing(),
   pub readonly riders: Map<FruitId, Rider> = Map(),
+  // The drops of the fruit that fits no size. A reject holds no place, so nobody needs to know
+  // whether it landed. If it missed the bin's gate, its next weighing gives it another drop.
+  pub readonly rejects: Map<FruitId, Drop> = Map(),
   pub readonly takeovers: List<Takeover> = [],
   // How many choices have been replayed.
   pub readonly applied: Size = 0,
@@ -42,11 +47,16 @@ pub type Grader {
     if carton.class is some(class) { @setup.sizes.classes.has(class) }
   }
 
-// Whether this choice is the weighing that puts this fruit over the lane's gate at this position.
-pub spec fn calls_for(choice: Choice, id: FruitId, lane: Lane, position: Int) -> Bool {
+// Whether this choice is the weighing that puts this fruit over the outlet's gate at this position.
+pub spec fn calls_for(choice: Choice, id: FruitId, outlet: Outlet, position: Int) -> Bool {
   choice is :weighed(weighing)
     and weighing.fruit.id == id
-    and position == weighing.position + distance_to_gate(lane)
+    and position == weighing.position + distance_to_gate(outlet)
+}
+
+// Whether this choice is the weighing of a fruit that fits no size.
+pub spec fn is_reject(choice: Choice, sizes: Sizes) -> Bool {
+  choice is :weighed(weighing) and sizes.class_of(weighing.fruit.grams) is none
 }
 
 // Whether the fruit is set to drop into its carton, at the moment that this weighing calls for.
@@ -118,6 +128,29 @@ pub fn Grader.apply(edit self, choice: Choice) {
   // Nothing else makes a fruit miss its drop.
   claim every id, rider in old @riders { affects(choice, id, rider) or @riders.get(id) == rider }
 
+  // A fruit that fits no size is set to drop into the bin each time that it's weighed, whatever the
+  // lanes hold, and takes none of them.
+  claim if choice is :weighed(weighing) and is_reject(choice, @setup.sizes) {
+    @rejects.get(weighing.fruit.id)?.position == weighing.position + distance_to_gate(@setup.bin())
+      and identical(@packing, old @packing)
+      and identical(@riders, old @riders)
+  }
+
+  // No other fruit is.
+  claim every id, drop in @rejects {
+    (old @rejects).get(id) == drop
+      or (drop.choice == old @applied
+        and is_reject(choice, @setup.sizes)
+        and calls_for(choice, id, @setup.bin(), drop.position))
+  }
+
+  // A reject keeps its drop, even through a takeover, until it's weighed again or the belt is past.
+  claim every id, drop in old @rejects {
+    @rejects.get(id) == drop
+      or (choice is :weighed(weighing)
+        and (weighing.fruit.id == id or weighing.position >= drop.position))
+  }
+
   // A takeover leaves every carton as it was, and lets fruit that has passed its gate go around.
   claim if choice is :took_over(_, position) {
     identical(@packing, old @packing) and every _, rider in @riders {
@@ -176,7 +209,13 @@ pub fn Grader.landed_in(self, label: Label) -> Size {
 
 fn Grader.weigh(edit self, weighing: Weighing) {
   id = weighing.fruit.id
-  class = @setup.sizes.class_of(weighing.fruit.grams) else return
+
+  // The belt has come this far, so earlier drops are done with.
+  @rejects.retain((_, drop) => drop.position > weighing.position)
+  class = @setup.sizes.class_of(weighing.fruit.grams) else {
+    @rejects[id] = Drop { position: weighing.reaches_gate_at(@setup.bin()), choice: @applied }
+    return
+  }
 
   // If the fruit has a carton but isn't riding, it has landed, and this reading came late.
   if @packing.assigned.has(id) and not @riders.has(id) { return }

@@ -1,7 +1,7 @@
+import ./input { parse_sizes }
 import ./packing { Fruit }
-import ./sizes { standard }
 
-// The gate of lane 1 is 13 cups from the scale.
+// The gate of lane 1 is 13 cups from the scale, and the bin's is 19.
 const carton = Label { lane: 1, number: 1 }
 
 // A fruit of size 12.
@@ -9,8 +9,12 @@ fn weighed(id: FruitId, position: Position) -> Choice {
   :weighed(Weighing { fruit: Fruit { id, grams: 320 }, position })
 }
 
+fn reject(id: FruitId, position: Position) -> Choice {
+  :weighed(Weighing { fruit: Fruit { id, grams: 299 }, position })
+}
+
 fn replay(choices: [Choice]) -> Grader {
-  var grader = Grader(Setup { sizes: standard })
+  var grader = Grader(Setup { sizes: parse_sizes("12 300 400"), lanes: 2 })
   for choice in choices { grader.apply(choice) }
   grader
 }
@@ -64,4 +68,30 @@ test "a reading that's repeated after its fruit has landed changes nothing" {
   grader = replay([:carton_ready(carton), weighed(1, 100), :landed(1), weighed(1, 100), :landed(1)])
   expect grader.riders.is_empty()
   expect grader.packing.cartons[carton].fruit.size == 1
+}
+
+test "a reject neither waits for a lane nor takes one" {
+  expect replay([reject(1, 100)]).rejects.get(1) == Drop { position: 119, choice: 0 }
+  grader = replay([:carton_ready(carton), reject(1, 100)])
+  expect grader.rejects.get(1) == Drop { position: 119, choice: 1 }
+  expect grader.packing == replay([:carton_ready(carton)]).packing
+}
+
+test "a fruit that fits a size isn't rejected for want of a lane" {
+  expect replay([weighed(1, 100)]).rejects.is_empty()
+}
+
+test "a takeover keeps a reject's drop, and doesn't count it" {
+  grader = replay([reject(1, 90), reject(2, 100), :took_over(2, 113)])
+  expect grader.takeovers == [Takeover { node: 2, riders: 0, past_gate: 0 }]
+  expect grader.rejects[2] == Drop { position: 119, choice: 1 }
+}
+
+test "a reject is forgotten once the belt is past its drop, and gets another if it comes around" {
+  var grader = replay([reject(1, 100), weighed(2, 118)])
+  expect grader.rejects.has(1)
+  grader.apply(weighed(3, 119))
+  expect grader.rejects.is_empty()
+  grader.apply(reject(1, 146))
+  expect grader.rejects[1] == Drop { position: 165, choice: 3 }
 }

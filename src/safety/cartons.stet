@@ -69,6 +69,10 @@ pub spec fn is_ahead(node: Controller, other: Controller) -> Bool {
     and agree(node.replica.log, other.replica.log, other.grader.applied)
 }
 
+spec fn fits_no_size(node: Controller, fruit: Fruit) -> Bool {
+  node.grader.setup.sizes.class_of(fruit.grams) is none
+}
+
 // What this node has replayed calls for the command. Unlike the right to send it, that lasts.
 pub spec fn backs(node: Controller, command: Command) -> Bool {
   opaque
@@ -76,7 +80,8 @@ pub spec fn backs(node: Controller, command: Command) -> Bool {
     :fire(gate) => gate.choice < node.grader.applied
       and node.replica.log[gate.choice].choice is :weighed(weighing)
       and gate.position == weighing.position + distance_to_gate(gate.outlet)
-      and node.grader.packing.assigned.get(weighing.fruit.id)?.lane == gate.outlet
+      and (node.grader.packing.assigned.get(weighing.fruit.id)?.lane == gate.outlet
+        or (gate.outlet == node.grader.setup.bin() and fits_no_size(node, weighing.fruit)))
     :eject(carton) => node.grader.packing.is_closed(carton)
   }
 }
@@ -85,7 +90,9 @@ pub spec fn backs(node: Controller, command: Command) -> Bool {
 pub spec fn matches(machine: Machine, node: Controller) -> Bool {
   opaque
   are_facts(machine, node.replica.log)
+    and machine.bin() == node.grader.setup.bin()
     and machine.spilled.is_empty()
+    and (every fruit in machine.rejected { fits_no_size(node, fruit) })
     and (every gate in machine.armed { backs(node, :fire(gate)) })
     and (every label: Label {
       not machine.has_shipped(label) or node.grader.packing.is_closed(label)
@@ -129,12 +136,19 @@ pub proof fn carton_waits(machine: Machine, node: Controller, fruit: Fruit, labe
   facts_inform(machine, node.grader.setup, node.replica.log, node.grader.applied)
 }
 
-proof fn own_carton_is_below(machine: Machine, node: Controller, fruit: Fruit, gate: Gate) {
-  require matches(machine, node), backs(node, :fire(gate))
-  require machine.tipped_by(gate, machine.position + 1) == fruit
-  claim node.grader.packing.assigned.get(fruit.id) is some(carton)
+// The gate leads to the fruit's own carton, which is ready for it, or to the bin if it fits no
+// size.
+spec fn is_right_gate(machine: Machine, node: Controller, fruit: Fruit, gate: Gate) -> Bool {
+  if gate.outlet == machine.bin() { return fits_no_size(node, fruit) }
+  node.grader.packing.assigned.get(fruit.id) is some(carton)
     and carton.lane == gate.outlet
     and machine.is_offering(carton)
+}
+
+proof fn right_gate_is_below(machine: Machine, node: Controller, fruit: Fruit, gate: Gate) {
+  require matches(machine, node), backs(node, :fire(gate))
+  require machine.tipped_by(gate, machine.position + 1) == fruit
+  claim is_right_gate(machine, node, fruit, gate)
 
   facts_inform(machine, node.grader.setup, node.replica.log, node.grader.applied)
   prove is_fact(machine, node.replica.log[gate.choice].choice)
@@ -151,14 +165,10 @@ pub proof fn advance(now: Machine, was: Machine, node: Controller) {
 
   facts_last(now, was)
   prove every gate in was.armed {
-    if was.tipped_by(gate, now.position) is some(fruit) {
-      node.grader.packing.assigned.get(fruit.id) is some(carton)
-        and carton.lane == gate.outlet
-        and was.is_offering(carton)
-    }
+    if was.tipped_by(gate, now.position) is some(fruit) { is_right_gate(was, node, fruit, gate) }
   } by {
     if was.tipped_by(gate, now.position) is some(fruit) {
-      own_carton_is_below(was, node, fruit, gate)
+      right_gate_is_below(was, node, fruit, gate)
     }
   }
 }

@@ -76,7 +76,7 @@ pub spec fn keeps_packets(now: History, machine: Machine, was: History, before: 
 pub spec fn at_start(setup: Setup, machine: Machine, nodes: [Node]) -> History {
   opaque
 
-  require machine.is_unused(), nodes.size > 0
+  require machine.is_unused(), machine.bin() == setup.bin(), nodes.size > 0
   require every id, node in nodes {
     node is :running(controller)
       and is_blank(controller.replica, id, nodes.size)

@@ -36,6 +36,19 @@ pub proof fn real_cartons_were_assigned(shift: Shift, carton: PackedCarton, frui
   history.furthest_is_with_a_majority(shift.history, shift.machine, shift.nodes)
 }
 
+spec fn fits_a_size(shift: Shift, fruit: Fruit) -> Bool {
+  any class in shift.setup.sizes.classes { class.lightest <= fruit.grams <= class.heaviest }
+}
+
+// A fruit that fits a size is never rejected, and one that fits none never lands in a carton.
+pub proof fn only_misfits_are_rejected(shift: Shift, fruit: Fruit) {
+  claim if fits_a_size(shift, fruit) {
+    not shift.machine.rejected.has(fruit)
+  } else {
+    every carton in shift.machine.cartons() { not carton.fruit.has(fruit) }
+  }
+}
+
 // No fruit is spilled.
 pub proof fn nothing_is_spilled(shift: Shift) { claim shift.machine.spilled.is_empty() }
 
@@ -63,18 +76,28 @@ pub proof fn assignments_are_kept(
   }
 }
 
-// A shift that's complete has shipped each fruit of its plan exactly once.
-pub proof fn complete_shift_ships_all(shift: Shift, id: FruitId) {
+spec fn is_graded(shift: Shift, fruit: Fruit) -> Bool {
+  shipped = shift.machine.shipped.sum(carton => carton.fruit.count_of(fruit))
+  rejected = shift.machine.rejected.count_of(fruit)
+  if fits_a_size(shift, fruit) {
+    shipped == 1 and rejected == 0
+  } else {
+    shipped == 0 and rejected == 1
+  }
+}
+
+// A shift that's complete has shipped each fruit of its plan exactly once if it fits a size, and
+// otherwise rejected it exactly once.
+pub proof fn complete_shift_grades_all(shift: Shift, id: FruitId) {
   require shift.is_complete(), 1 <= id <= shift.plan.fruit
 
-  claim shift.machine.crop.get(id - 1) is some(grams)
-    and shift.machine.shipped.sum(carton => carton.fruit.count_of(Fruit { id, grams })) == 1
+  claim shift.machine.crop.get(id - 1) is some(grams) and is_graded(shift, Fruit { id, grams })
 
-  machine.finished_has_shipped_all(shift.machine, id)
+  machine.finished_has_graded_all(shift.machine, id)
 }
 
 // The machine only fires a gate that's armed, and a majority of the nodes' disks hold the weighing
-// that puts a fruit over that gate at that moment.
+// that puts a fruit over that gate at that moment. That goes for the bin's gate too.
 pub proof fn armed_gates_rest_on_a_majority(shift: Shift, gate: Gate) {
   require shift.machine.armed.has(gate)
 

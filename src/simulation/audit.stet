@@ -62,6 +62,7 @@ pub fn have_diverged(a: Grader, b: Grader) -> Bool { a.applied == b.applied and 
 pub fn are_diverging(a: Grader, b: Grader) -> Bool {
   if a.applied != b.applied { return false }
   a.riders != b.riders
+    or a.rejects != b.rejects
     or a.packing.open != b.packing.open
     or a.packing.open.any(label => a.packing.cartons[label] != b.packing.cartons[label])
     or a.packing.cartons.size != b.packing.cartons.size

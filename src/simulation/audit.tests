@@ -3,7 +3,7 @@ import ../grader { Choice, Setup }
 import ../packing { Fruit }
 import ../sizes { Grams, standard }
 
-const setup = Setup { sizes: standard }
+const setup = Setup { sizes: standard, lanes: 2 }
 const label = Label { lane: 1, number: 1 }
 
 // Checks a carton of these weights, all but `strays` of which were assigned to it.

@@ -57,7 +57,7 @@ pub type Machine {
   }
 
 pub fn Machine.new(take crop: List<Grams>, lanes: Lane, take rng: random.Rng) -> Machine {
-  claim result.is_unused() and result.crop == old crop
+  claim result.is_unused() and result.crop == old crop and result.bin() == bin_outlet(lanes)
 
   var chutes = List<Chute>()
   for lane in 1..=lanes {

@@ -146,14 +146,14 @@ pub proof fn holds_fed_fruit_once(machine: Machine, carton: PackedCarton) {
   claim carton.fruit.all_distinct(fruit => fruit)
 }
 
-pub proof fn finished_has_shipped_all(machine: Machine, id: FruitId) {
+pub proof fn finished_has_graded_all(machine: Machine, id: FruitId) {
   require machine.is_finished(), machine.spilled.is_empty(), 1 <= id <= machine.crop.size
-  claim machine.shipped.sum(carton => carton.fruit.count_of(Fruit {
-    id,
-    grams: machine.crop[id - 1],
-  })) == 1
 
-  fruit = Fruit { id, grams: machine.crop[id - 1] }
+  spec fruit = Fruit { id, grams: machine.crop[id - 1] }
+  claim machine.shipped.sum(carton => carton.fruit.count_of(fruit))
+      + machine.rejected.count_of(fruit)
+    == 1
+
   prove machine.places_of(fruit) == 1
   prove every chute in machine.chutes { chute.carton.fruit.is_empty() }
 }

@@ -79,10 +79,10 @@ pub type Shift {
   claim every packet in @network.packets() { is_genuine(@history, @machine, packet) }
 
 pub fn Shift.new(plan: Plan, sizes: Sizes = standard) -> Shift {
-  setup = Setup { sizes }
+  setup = Setup { sizes, lanes: Lane(plan.lanes) }
   var rng = random.new(plan.seed)
   crop = List.filled_by(plan.fruit, _ => Grams(130 + rng.below(111) + rng.below(111)))
-  machine = Machine(crop, Lane(plan.lanes), random.new(rng.next()))
+  machine = Machine(crop, setup.lanes, random.new(rng.next()))
   network = Network(plan.loss, random.new(rng.next()))
   nodes = List.filled_by(plan.nodes, id => boot(setup, Replica(id, plan.nodes), edit rng, 0s))
   faults_to_come =
@@ -121,7 +121,7 @@ fn Shift.finish(edit self) {
   @audit_cartons()
 }
 
-// Whether every fruit has been shipped, and every fault has struck.
+// Whether every fruit has been shipped or rejected, and every fault has struck.
 pub fn Shift.is_complete(self) -> Bool { @faults_to_come.is_empty() and @machine.is_finished() }
 
 // Whether every node is running, and has replayed the whole log.

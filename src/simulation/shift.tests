@@ -1,4 +1,5 @@
 import ../grader { Choice }
+import ../input { parse_sizes }
 import ../packing { FruitId, Label }
 import ../replica { Append, Mark, Term }
 
@@ -443,4 +444,65 @@ test "an earlier takeover isn't shown after a later one" {
 test "of two takeovers that are completed at one moment, only the later is shown" {
   expect leaders_shown([[:stored_0, :stored_1], []]) == [[1], []]
   expect leaders_shown([[:stored_1, :stored_0], []]) == [[1], []]
+}
+
+test "a reject that misses its gate goes around, and lands on a later lap" {
+  var shift = Shift(Plan { fruit: 1, lanes: each(1, 255), crashes: 0 }, parse_sizes("1 1 1"))
+  while shift.machine.fed == 0 { shift.step() }
+  for _ in 0..50 { shift.step() }
+  for id in 0..3 {
+    shift.nodes[id] = :down(shift.nodes[id].replica(), shift.now + 90s)
+  }
+
+  shift.finish()
+  expect shift.is_complete() and shift.violations == []
+  expect shift.machine.rejected.size == 1 and shift.machine.laps > 0
+}
+
+test "landings in the bin are progress, however long they're all there is" {
+  shift = run(Plan { fruit: 5000, nodes: 1, lanes: 1, crashes: 0 }, parse_sizes("1 1 1"))
+  expect shift.now > patience and shift.is_complete() and shift.machine.rejected.size == 5000
+}
+
+// Each size takes some of its own 40 g band of the drawn crop's weights.
+test "whatever fails, just the fruit that fits no size is rejected, and the rest is packed by size" (
+  seed: u64,
+  widths: [Few; 5],
+  size: Few,
+  lanes: Few,
+  crashes: Few,
+  partitions: Few,
+  blackouts: Few,
+  loss: Few,
+) {
+  var text = "", count_for = Map<Int, Int>()
+  for band, width in widths {
+    (count, lightest) = ([1, 2, 3, 7, 255][band], 140 + 40 * band)
+    text.add("{count} {lightest} {lightest + 6 * width}\n")
+    for grams in lightest..=lightest + 6 * width { count_for[grams] = count }
+  }
+
+  plan = Plan {
+    fruit: 50,
+    lanes: 1 + lanes,
+    nodes: 1 + size,
+    crashes: u16(crashes),
+    partitions: u16(partitions),
+    blackouts: u16(blackouts / 2),
+    loss: 5 * loss,
+    seed,
+  }
+
+  shift = run(plan, parse_sizes(text))
+  expect shift.is_complete() and shift.is_settled() and shift.violations == []
+
+  rejected = shift.machine.rejected
+  expect rejected.all(fruit => not count_for.has(fruit.grams))
+  expect (shift.shipped_ids() + rejected.map(fruit => fruit.id)).sorted()
+    == List.filled_by(50, n => Size(n + 1))
+  for carton in shift.machine.shipped {
+    count = count_for[carton.fruit[0].grams]
+    expect carton.fruit.size <= count
+    expect carton.fruit.all(fruit => count_for.get(fruit.grams) == count)
+  }
 }
