@@ -12,6 +12,8 @@ pub type Violation =
   | overfilled(Label)
   | mixed_sizes(Label)
   | wrong_carton(FruitId, Label)
+  | wrongly_packed(FruitId, Label)
+  | wrongly_rejected(FruitId)
   | spilled(FruitId)
   | diverged
 
@@ -22,6 +24,8 @@ pub Violation is Shown {
       :overfilled(carton) => "carton {carton} exceeds its count"
       :mixed_sizes(carton) => "carton {carton} mixes size classes"
       :wrong_carton(id, carton) => "fruit #{id} is in carton {carton}, but wasn't assigned to it"
+      :wrongly_packed(id, carton) => "fruit #{id} is in carton {carton}, but fits no size"
+      :wrongly_rejected(id) => "fruit #{id} was rejected, but fits a size"
       :spilled(id) => "fruit #{id} was tipped into a lane with no carton"
       :diverged => "two nodes replayed as many choices, and reached different states"
     }
@@ -49,6 +53,10 @@ pub fn check_carton(
   for fruit in carton.fruit {
     if assigned.get(fruit.id) != carton.label {
       violations.push(:wrong_carton(fruit.id, carton.label))
+    }
+
+    if sizes.class_of(fruit.grams) is none {
+      violations.push(:wrongly_packed(fruit.id, carton.label))
     }
   }
 

@@ -1,5 +1,6 @@
 import ../belt { Weighing }
 import ../grader { Choice, Setup }
+import ../input { parse_sizes }
 import ../packing { Fruit }
 import ../sizes { Grams, standard }
 
@@ -66,4 +67,17 @@ test "the quick comparison sees whatever the latest choice changed" {
   expect not are_diverging(a, b)
   b.apply(choices[each(0..9)])
   expect are_diverging(a, b) == (a != b)
+}
+
+test "a fruit that fits no size is found in a carton, even if it was assigned to it" {
+  carton = PackedCarton { label, fruit: [Fruit { id: 1, grams: 300 }, Fruit { id: 2, grams: 299 }] }
+  assigned = Map.of(carton.fruit, it => (it.id, label))
+  expect check_carton(carton, parse_sizes("2 300 400"), assigned) == [:wrongly_packed(2, label)]
+}
+
+test "the quick comparison sees a difference in the rejects" {
+  var a = Grader(Setup { sizes: parse_sizes("2 300 400"), lanes: 2 }), b = copy a
+  a.apply(weighed(1, 299, 5))
+  b.apply(weighed(1, 299, 6))
+  expect are_diverging(a, b)
 }

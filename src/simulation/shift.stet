@@ -119,6 +119,7 @@ fn Shift.finish(edit self) {
   while not @is_over() { @step() }
   @audit_states()
   @audit_cartons()
+  @audit_bin()
 }
 
 // Whether every fruit has been shipped or rejected, and every fault has struck.
@@ -308,4 +309,12 @@ fn Shift.audit_cartons(edit self) {
   }
 
   for fruit in @machine.spilled { @violations.push(:spilled(fruit.id)) }
+}
+
+fn Shift.audit_bin(edit self) {
+  for fruit in @machine.rejected {
+    if @setup.sizes.class_of(fruit.grams) is not none {
+      @violations.push(:wrongly_rejected(fruit.id))
+    }
+  }
 }

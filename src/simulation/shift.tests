@@ -118,6 +118,14 @@ test "the audit of a whole shift notices a spill" {
   expect with_a_spill().violations == [:spilled(1)]
 }
 
+test "the audit of a whole shift notices a good fruit in the bin" {
+  var shift = Shift(Plan { fruit: 1, lanes: 1, crashes: 0, loss: 100 })
+  while shift.machine.fed == 0 { shift.step() }
+  shift.machine.obey(:fire(Gate { outlet: 2, position: shift.machine.position + 16, choice: 0 }))
+  shift.finish()
+  expect shift.violations == [:wrongly_rejected(1)]
+}
+
 test "the audit of a whole shift notices a bad carton, whether or not it has been shipped" {
   // No command gets through, but the first gate is stuck open.
   var shift = Shift(Plan { fruit: 25, crashes: 0, loss: 100 })
