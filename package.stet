@@ -1,5 +1,6 @@
 stet 55 sha384:26ddffcae810c9e652173bd82c143449b901fbec22662ef3d37be99e9c436ea6b13803723d2f2c6d0cbd96cded67af8a
 
-// All that this program may access. It uses no files, hosts or other programs.
+// All that this program may access. It reads the files that its options name, and nothing else.
 limits src/main.stet
-  nobody may use files, network, programs
+  may read $--sizes
+  nobody may use network, programs

@@ -4,12 +4,37 @@
 import cli
 import io
 import system
+import ./input { Mistake }
 import ./report
 import ./simulation/shift
+import ./sizes { standard }
+
+// Simulates a shift of an avocado grader, and prints every carton's contents.
+data Options {
+  plan: shift.Plan,
+  sizes: cli.File?,  // your own sizes, one to a line: count, lightest and heaviest grams
+}
+
+Options is cli.Cli { sizes as "--sizes FILE" }
+
+type BadFile { message: LogLine }
 
 fn main() -> u8 {
-  plan = cli.read<shift.Plan>("grader") catch e { return cli.report(e) }
-  conclude(shift.run(plan))
+  options = cli.read<Options>("grader") catch e { return cli.report(e) }
+  sizes = load(options.sizes?.path(), input.parse_sizes) catch e {
+    return io.report(2, "grader: {e.message}")
+  }
+
+  conclude(shift.run(options.plan, sizes else standard))
+}
+
+// Reads a file, if the options name one.
+fn load<T: Owned>(file: Path?, parse: fn([u8]) -> T fails Mistake) -> T? {
+  path = try file
+  contents = io.read(path) catch e { fail BadFile { message: "{e}" } }
+  parse(contents) catch mistake {
+    fail BadFile { message: "{path}: {system.unquoted_line("{mistake}")}" }
+  }
 }
 
 // Prints the report, and returns the exit code.

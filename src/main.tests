@@ -1,5 +1,5 @@
 // These tests run the real main.
-import server/scenarios { CommandResult, run_command, start_command }
+import server/scenarios { CommandResult, run_command, start_command, write_file }
 
 fn with_tool(scene: fn()) { scenarios.run(main, autostart: false, scene) }
 
@@ -398,5 +398,40 @@ test "a crash that's meant for the leader doesn't hit the one that it replaced" 
     expect timeline[1] == "2.60s: node 2 is cut off for 0.97s"
     expect timeline[2] == "3.16s: node 3 leads, with 4 fruit bound for cartons (0 past the gate)"
     expect timeline[3] == "3.60s: node 3 crashes"
+  })
+}
+
+test "rejects are listed after the cartons, and counted in the summary" with scenarios {
+  with_tool(() => {
+    write_file("sizes.txt", "1 230 259\n")
+    ended = run_command("--fruit 3 --crashes 0 --loss 0 --sizes sizes.txt")
+    expected = """
+      0.56s: node 3 leads, with 0 fruit bound for cartons (0 past the gate)
+
+      carton 3-1: size 1, 1 fruit, 236 g
+        #2:236g
+      rejected: 2 fruit, 487 g
+        #1:265g #3:222g
+
+      Shipped 1 of 3 fruit in 6.50s. Cartons: 1 full, 0 short. Extra laps: 0. Rejected: 2.
+
+      """
+    expect ended == CommandResult { stdout: expected }
+  })
+}
+
+test "a wrong sizes file exits with 2, and names its first wrong line" with scenarios {
+  with_tool(() => {
+    write_file("sizes.txt", "48 213 269\n# the small ones\n70 135 176\n60 177 213\n84 x 134\n")
+    expect run_command("--sizes sizes.txt") == CommandResult {
+      exit_code: 2,
+      stderr: "grader: \"sizes.txt\": line 4: the weights overlap those of size 48\n",
+    }
+
+    write_file("sizes.txt", "# none yet\n")
+    expect run_command("--sizes sizes.txt")
+      == CommandResult { exit_code: 2, stderr: "grader: \"sizes.txt\": there are no sizes\n" }
+    expect run_command("--sizes lost.txt")
+      == CommandResult { exit_code: 2, stderr: "grader: \"lost.txt\": no such file or folder\n" }
   })
 }

@@ -1,4 +1,5 @@
 // Describes a shift. The cartons are the machine's real ones, and not a controller's idea of them.
+import ./packing { Fruit }
 import ./simulation/machine { PackedCarton }
 import ./simulation/shift { Event, Shift }
 import ./sizes { Sizes }
@@ -8,15 +9,18 @@ pub fn describe(shift: Shift) -> Text {
   events = shift.events.map(((time, event)) => "{seconds(time)}: {describe_event(event)}\n")
   cartons = shift.machine.shipped.map(carton => describe_carton(carton, sizes))
     + shift.machine.unshipped().map(carton => "still in its lane: {describe_carton(carton, sizes)}")
-  [events.join(""), cartons.join(""), summary(shift)].filter(part => not part.is_empty()).join("\n")
+  contents = cartons.join("") + describe_bin(shift.machine.rejected)
+  [events.join(""), contents, summary(shift)].filter(part => not part.is_empty()).join("\n")
 }
 
 fn summary(shift: Shift) -> Text {
   shipped = shift.machine.shipped
   packed = shipped.sum(carton => carton.fruit.size)
   short = shipped.count(carton => not carton.is_full(shift.setup.sizes))
+  rejected = shift.machine.rejected.size
   "Shipped {packed} of {shift.plan.fruit} fruit in {seconds(shift.now)}. "
-    + "Cartons: {shipped.size - short} full, {short} short. Extra laps: {shift.machine.laps}.\n"
+    + "Cartons: {shipped.size - short} full, {short} short. Extra laps: {shift.machine.laps}."
+    + if rejected == 0 { "\n" } else { " Rejected: {rejected}.\n" }
 }
 
 fn seconds(time: Duration) -> Text { "{time.float_seconds().to_fixed(2)}s" }
@@ -35,7 +39,13 @@ fn describe_event(event: Event) -> Text {
 fn describe_carton(carton: PackedCarton, sizes: Sizes) -> Text {
   if carton.fruit.is_empty() { return "carton {carton.label}: empty\n" }
   size = if carton.class(sizes) is some(class) { "size {class.count}" } else { "no size" }
-  grams = carton.fruit.sum(fruit => Int(fruit.grams))
-  contents = carton.fruit.map(fruit => "#{fruit.id}:{fruit.grams}g").join(" ")
-  "carton {carton.label}: {size}, {carton.fruit.size} fruit, {grams} g\n  {contents}\n"
+  "carton {carton.label}: {size}, {amount(carton.fruit)}\n  {listing(carton.fruit)}\n"
 }
+
+fn describe_bin(rejected: [Fruit]) -> Text {
+  if rejected.is_empty() { "" } else { "rejected: {amount(rejected)}\n  {listing(rejected)}\n" }
+}
+
+fn amount(fruit: [Fruit]) -> Text { "{fruit.size} fruit, {fruit.sum(each => Int(each.grams))} g" }
+
+fn listing(fruit: [Fruit]) -> Text { fruit.map(each => "#{each.id}:{each.grams}g").join(" ") }

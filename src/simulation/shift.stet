@@ -14,7 +14,6 @@ import ./faults { Fault, Planned }
 import ./machine { Machine }
 import ./network { Network, Percent }
 
-// Simulates a shift of an avocado grader, and prints every carton's contents.
 pub data Plan {
   fruit: u32 = 300,     // how many avocados to grade
   lanes: Lanes = 10,    // how many carton lanes the machine has
