@@ -29,6 +29,17 @@ pub fn parse_sizes(contents: [u8]) -> Sizes {
   sizes
 }
 
+pub fn parse_crop(contents: [u8]) -> List<Grams> {
+  var crop = List<Grams>()
+  for_each_entry(contents, (line, entry) => {
+    grams = parse_grams(entry)
+      else fail Mistake { line, reason: "expected a weight from 1 to 65535" }
+    crop.push(grams)
+  })
+
+  crop
+}
+
 fn parse_class(entry: [u8]) -> SizeClass? {
   words = entry.split_in(separators).filter(word => not word.is_empty())
   [count, lightest, heaviest] = words else return none

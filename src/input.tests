@@ -70,3 +70,18 @@ test "the first line that repeats a count or a weight is the wrong one" (
     }
   }
 }
+
+test "a crop is read in order, and may be empty" {
+  expect parse_crop("# block 7\r\n65535\r\n\r\n 1\t\n240\n240") == [65_535, 1, 240, 240]
+  expect parse_crop(each("", "# nothing\n\n")) == []
+}
+
+test "a crop's line is one whole weight, in its range" {
+  wrong = each("0", "65536", "-5", "+5", "240 250", "240g", "240.5", "240 # large")
+  expect parse_crop("# crop\n240\n\n{wrong}\nalso wrong") fails Mistake { line: some(4), .. }
+}
+
+test "any crop is read back as it was written" (crop: List<Grams>, is_from_windows: Bool) {
+  line_end = if is_from_windows { "\r\n" } else { "\n" }
+  expect parse_crop(crop.map(grams => "{grams}").join(line_end)) == crop
+}

@@ -13,19 +13,23 @@ import ./sizes { standard }
 data Options {
   plan: shift.Plan,
   sizes: cli.File?,  // your own sizes, one to a line: count, lightest and heaviest grams
-}
+  crop: cli.File?,   // your own crop, in place of --fruit: a weight in grams on each line
+} where crop is none or plan.fruit is none, "--crop and --fruit can't be used together"
 
-Options is cli.Cli { sizes as "--sizes FILE" }
+Options is cli.Cli { sizes as "--sizes FILE", crop as "--crop FILE" }
 
 type BadFile { message: LogLine }
 
 fn main() -> u8 {
   options = cli.read<Options>("grader") catch e { return cli.report(e) }
-  sizes = load(options.sizes?.path(), input.parse_sizes) catch e {
+  (sizes, crop) = (
+    load(options.sizes?.path(), input.parse_sizes) else standard,
+    load(options.crop?.path(), input.parse_crop),
+  ) catch e {
     return io.report(2, "grader: {e.message}")
   }
 
-  conclude(shift.run(options.plan, sizes else standard))
+  conclude(shift.run(options.plan, sizes, crop))
 }
 
 // Reads a file, if the options name one.

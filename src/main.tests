@@ -3,6 +3,8 @@ import server/scenarios { CommandResult, run_command, start_command, write_file 
 
 fn with_tool(scene: fn()) { scenarios.run(main, autostart: false, scene) }
 
+const six_sizes = "12 300 65535\n14 260 299\n16 230 259\n18 205 229\n20 185 204\n24 1 184\n"
+
 test "it prints the takeovers, and every carton's contents" with scenarios {
   expected = """
     0.56s: node 3 leads, with 0 fruit bound for cartons (0 past the gate)
@@ -22,6 +24,11 @@ test "it prints the takeovers, and every carton's contents" with scenarios {
     """
   with_tool(() => {
     expect run_command("--fruit 3 --crashes 1") == CommandResult { stdout: expected }
+
+    write_file("sizes.txt", six_sizes)
+    write_file("crop.txt", "265\n236\n222\n")
+    expect run_command("--sizes sizes.txt --crop crop.txt --crashes 1")
+      == CommandResult { stdout: expected }
   })
 }
 
@@ -433,5 +440,39 @@ test "a wrong sizes file exits with 2, and names its first wrong line" with scen
       == CommandResult { exit_code: 2, stderr: "grader: \"sizes.txt\": there are no sizes\n" }
     expect run_command("--sizes lost.txt")
       == CommandResult { exit_code: 2, stderr: "grader: \"lost.txt\": no such file or folder\n" }
+  })
+}
+
+test "a wrong crop file exits with 2, and so does --fruit beside a good one" with scenarios {
+  with_tool(() => {
+    write_file("crop.txt", "240\n\n0\n")
+    expect run_command("--crop crop.txt") == CommandResult {
+      exit_code: 2,
+      stderr: "grader: \"crop.txt\": line 3: expected a weight from 1 to 65535\n",
+    }
+
+    write_file("crop.txt", "240\n250\n")
+    expect run_command("--crop crop.txt --fruit {each(0, 2, 300)}") == CommandResult {
+      exit_code: 2,
+      stderr: "grader: --crop and --fruit can't be used together (see --help)\n",
+    }
+  })
+}
+
+test "files that spell out the usual sizes and the drawn crop change nothing" (
+  seed: u64,
+  size: Few,
+  faults: Few,
+) with scenarios {
+  fruit = u32(10 * size)
+  crop = shift.Shift(shift.Plan { fruit, seed }).machine.crop
+  options = "--seed {seed} --crashes {faults} --partitions {faults} --blackouts {faults / 2}"
+  with_tool(() => {
+    write_file("sizes.txt", six_sizes.lines().reversed().join("\n"))
+    write_file("crop.txt", crop.map(grams => "{grams}\n").join(""))
+    usual = run_command("{options} --fruit {fruit}")
+    expect usual.exit_code == 0
+    expect run_command("{options} --crop crop.txt") == usual
+    expect run_command("{options} --crop crop.txt --sizes sizes.txt") == usual
   })
 }

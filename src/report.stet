@@ -18,7 +18,7 @@ fn summary(shift: Shift) -> Text {
   packed = shipped.sum(carton => carton.fruit.size)
   short = shipped.count(carton => not carton.is_full(shift.setup.sizes))
   rejected = shift.machine.rejected.size
-  "Shipped {packed} of {shift.plan.fruit} fruit in {seconds(shift.now)}. "
+  "Shipped {packed} of {shift.machine.crop.size} fruit in {seconds(shift.now)}. "
     + "Cartons: {shipped.size - short} full, {short} short. Extra laps: {shift.machine.laps}."
     + if rejected == 0 { "\n" } else { " Rejected: {rejected}.\n" }
 }

@@ -86,10 +86,10 @@ spec fn is_graded(shift: Shift, fruit: Fruit) -> Bool {
   }
 }
 
-// A shift that's complete has shipped each fruit of its plan exactly once if it fits a size, and
+// A shift that's complete has shipped each fruit of its crop exactly once if it fits a size, and
 // otherwise rejected it exactly once.
 pub proof fn complete_shift_grades_all(shift: Shift, id: FruitId) {
-  require shift.is_complete(), 1 <= id <= shift.plan.fruit
+  require shift.is_complete(), 1 <= id <= shift.machine.crop.size
 
   claim shift.machine.crop.get(id - 1) is some(grams) and is_graded(shift, Fruit { id, grams })
 

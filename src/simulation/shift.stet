@@ -15,7 +15,7 @@ import ./machine { Machine }
 import ./network { Network, Percent }
 
 pub data Plan {
-  fruit: u32 = 300,     // how many avocados to grade
+  fruit: u32? = none,   // how many avocados to draw and grade (300 by default)
   lanes: Lanes = 10,    // how many carton lanes the machine has
   nodes: Nodes = 3,     // how many controllers there are
   crashes: u16 = 3,     // how many crashes: two in three hit the leader, and the rest any node
@@ -30,6 +30,7 @@ pub Plan is cli.Cli
 pub type Lanes = Int where 1 <= it <= 255
 pub type Nodes = Int where 1 <= it <= 255
 
+const usual_fruit = 300
 const time_per_step = 10ms
 const time_between_comparisons = 1s
 
@@ -55,6 +56,8 @@ pub type Event =
 pub type Shift {
   pub readonly plan: Plan,
   pub readonly setup: Setup,
+  // The weights that take the place of a drawn crop.
+  pub readonly own_crop: List<Grams>?,
   pub readonly now: Duration = 0s,
   pub readonly machine: Machine,
   pub readonly nodes: List<Node>,
@@ -73,24 +76,31 @@ pub type Shift {
   pub readonly history: ProofOnly<History>,
 }
   // safety/promises.stet says what follows from these.
-  claim @machine.crop.size == @plan.fruit
+  claim if @own_crop is some(weights) {
+    @machine.crop == weights
+  } else {
+    @machine.crop.size == (@plan.fruit else usual_fruit)
+  }
   claim history.holds(@history, @machine, @nodes) and identical(@history.setup(), @setup)
   claim every packet in @network.packets() { is_genuine(@history, @machine, packet) }
 
-pub fn Shift.new(plan: Plan, sizes: Sizes = standard) -> Shift {
+pub fn Shift.new(plan: Plan, sizes: Sizes = standard, own_crop: List<Grams>? = none) -> Shift {
   setup = Setup { sizes, lanes: Lane(plan.lanes) }
   var rng = random.new(plan.seed)
-  crop = List.filled_by(plan.fruit, _ => Grams(130 + rng.below(111) + rng.below(111)))
-  machine = Machine(crop, setup.lanes, random.new(rng.next()))
+  fruit: Size = own_crop?.size else plan.fruit else usual_fruit
+
+  // A crop is drawn even if it's then replaced, so that the seed gives the same timing either way.
+  drawn = List.filled_by(fruit, _ => Grams(130 + rng.below(111) + rng.below(111)))
+  machine = Machine(own_crop else drawn, setup.lanes, random.new(rng.next()))
   network = Network(plan.loss, random.new(rng.next()))
   nodes = List.filled_by(plan.nodes, id => boot(setup, Replica(id, plan.nodes), edit rng, 0s))
-  faults_to_come =
-    faults.schedule(plan.fruit, plan.crashes, plan.partitions, plan.blackouts, edit rng)
+  faults_to_come = faults.schedule(fruit, plan.crashes, plan.partitions, plan.blackouts, edit rng)
   cut_off_until = List.filled(plan.nodes, 0s)
   compare_at = List.filled(plan.nodes, 0s)
   Shift {
     plan,
     setup,
+    own_crop,
     machine,
     nodes,
     network,
@@ -108,8 +118,8 @@ fn boot(setup: Setup, take disk: Replica, edit rng: random.Rng, now: Duration) -
   :running(Controller.boot(setup, disk, random.new(rng.next()), now))
 }
 
-pub fn run(plan: Plan, sizes: Sizes = standard) -> Shift {
-  var shift = Shift(plan, sizes)
+pub fn run(plan: Plan, sizes: Sizes = standard, own_crop: List<Grams>? = none) -> Shift {
+  var shift = Shift(plan, sizes, own_crop)
   shift.finish()
   shift
 }

@@ -9,7 +9,7 @@ fn Shift.shipped_ids(self) -> List<Size> {
 
 fn expect_all_shipped(shift: Shift) {
   expect shift.is_complete() and shift.is_settled() and shift.violations == []
-  expect shift.shipped_ids() == List.filled_by(shift.plan.fruit, n => Size(n + 1))
+  expect shift.shipped_ids() == List.filled_by(shift.plan.fruit else 300, n => Size(n + 1))
 }
 
 test "every fruit is shipped once, with any number of nodes and lanes" {
