@@ -14,6 +14,7 @@ data Options {
   plan: shift.Plan,
   sizes: cli.File?,  // your own sizes, one to a line: count, lightest and heaviest grams
   crop: cli.File?,   // your own crop, in place of --fruit: a weight in grams on each line
+  totals: Bool,      // print each size's totals in place of the report
 } where crop is none or plan.fruit is none, "--crop and --fruit can't be used together"
 
 Options is cli.Cli { sizes as "--sizes FILE", crop as "--crop FILE" }
@@ -29,7 +30,7 @@ fn main() -> u8 {
     return io.report(2, "grader: {e.message}")
   }
 
-  conclude(shift.run(options.plan, sizes, crop))
+  conclude(shift.run(options.plan, sizes, crop), options.totals)
 }
 
 // Reads a file, if the options name one.
@@ -42,8 +43,9 @@ fn load<T: Owned>(file: Path?, parse: fn([u8]) -> T fails Mistake) -> T? {
 }
 
 // Prints the report, and returns the exit code.
-fn conclude(ended: shift.Shift) -> u8 {
-  io.with_stdout(add => add(report.describe(ended))) catch e {
+fn conclude(ended: shift.Shift, only_totals: Bool = false) -> u8 {
+  output = if only_totals { report.describe_totals(ended) } else { report.describe(ended) }
+  io.with_stdout(add => add(output)) catch e {
     return io.report(3, "grader: the output is incomplete: {e}")
   }
 

@@ -476,3 +476,95 @@ test "files that spell out the usual sizes and the drawn crop change nothing" (
     expect run_command("{options} --crop crop.txt --sizes sizes.txt") == usual
   })
 }
+
+test "the totals have a line for each size, by rising count" with scenarios {
+  expected = """
+    size 12: 41 fruit, 13048 g, 3 full, 1 short
+    size 14: 73 fruit, 20141 g, 5 full, 1 short
+    size 16: 73 fruit, 17743 g, 4 full, 1 short
+    size 18: 50 fruit, 10880 g, 2 full, 1 short
+    size 20: 25 fruit, 4862 g, 1 full, 1 short
+    size 24: 38 fruit, 6214 g, 1 full, 1 short
+    rejected: 0 fruit, 0 g
+    left over: 0 fruit, 0 g
+
+    """
+  expect_report("--seed 157 --totals", expected)
+}
+
+test "the totals follow the sizes' edges and gaps, and show a size with no fruit" with scenarios {
+  expected = """
+    size 2: 3 fruit, 950 g, 1 full, 1 short
+    size 4: 5 fruit, 1124 g, 1 full, 1 short
+    size 48: 2 fruit, 339 g, 0 full, 1 short
+    size 60: 0 fruit, 0 g, 0 full, 0 short
+    rejected: 6 fruit, 66475 g
+    left over: 0 fruit, 0 g
+
+    """
+  with_tool(() => {
+    write_file(
+      "sizes.txt",
+      "# count, lightest, heaviest\r\n4 200 249\r\n\r\n  48\t150  189 \r\n2 250 400\r\n60 500 500",
+    )
+    write_file(
+      "crop.txt",
+      "# block 7\n149\n150\n189\n190\n199\n200\n249\n250\n\n400\n401\n225\n225\n225\n300\n1\n65535\n",
+    )
+    expect run_command("--sizes sizes.txt --crop crop.txt --crashes 0 --loss 0 --totals")
+      == CommandResult { stdout: expected }
+  })
+}
+
+test "cartons of one fruit are totaled through every kind of fault" with scenarios {
+  expected = """
+    size 1: 19 fruit, 5625 g, 19 full, 0 short
+    rejected: 21 fruit, 4360 g
+    left over: 0 fruit, 0 g
+
+    """
+  with_tool(() => {
+    write_file("gift.txt", "1 250 65535\n")
+    faults = "--crashes 6 --partitions 2 --blackouts 1 --loss 20"
+    expect run_command("--fruit 40 --nodes 5 {faults} --seed 7 --sizes gift.txt --totals")
+      == CommandResult { stdout: expected }
+  })
+}
+
+test "rejects and two sizes share a belt with one lane" with scenarios {
+  expected = """
+    size 2: 5 fruit, 1399 g, 2 full, 1 short
+    size 3: 4 fruit, 900 g, 1 full, 1 short
+    rejected: 2 fruit, 251 g
+    left over: 0 fruit, 0 g
+
+    """
+  with_tool(() => {
+    write_file("sizes.txt", "3 200 249\n2 250 299\n")
+    write_file("crop.txt", "260\n210\n120\n270\n220\n280\n230\n131\n290\n240\n299\n")
+    expect run_command("--sizes sizes.txt --crop crop.txt --lanes 1 --crashes 0 --loss 0 --totals")
+      == CommandResult { stdout: expected }
+  })
+}
+
+test "an abandoned shift's totals have the crop left over, and it exits with 1" with scenarios {
+  with_tool(() => {
+    write_file("sizes.txt", "48 213 269\n")
+    write_file("crop.txt", "240\n100\n250\n")
+    expect run_command("--sizes sizes.txt --crop crop.txt --loss 100 --totals") == CommandResult {
+      exit_code: 1,
+      stdout: "size 48: 0 fruit, 0 g, 0 full, 0 short\nrejected: 0 fruit, 0 g\nleft over: 3 fruit, 590 g\n",
+      stderr: "grader: the shift was abandoned after 600s with no progress\n",
+    }
+  })
+}
+
+fn total_a_spill() -> u8 { conclude(shift.with_a_spill(), only_totals: true) }
+
+test "a shift that breaks a rule is still totaled, and exits with 4" with scenarios {
+  scenarios.run(total_a_spill, autostart: false, () => {
+    ended = run_command("")
+    expect ended.exit_code == 4
+    expect ended.stdout.ends_with("rejected: 0 fruit, 0 g\nleft over: 1 fruit, 265 g\n")
+  })
+}

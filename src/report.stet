@@ -3,6 +3,7 @@ import ./packing { Fruit }
 import ./simulation/machine { PackedCarton }
 import ./simulation/shift { Event, Shift }
 import ./sizes { Sizes }
+import ./totals { Totals }
 
 pub fn describe(shift: Shift) -> Text {
   sizes = shift.setup.sizes
@@ -11,6 +12,15 @@ pub fn describe(shift: Shift) -> Text {
     + shift.machine.unshipped().map(carton => "still in its lane: {describe_carton(carton, sizes)}")
   contents = cartons.join("") + describe_bin(shift.machine.rejected)
   [events.join(""), contents, summary(shift)].filter(part => not part.is_empty()).join("\n")
+}
+
+pub fn describe_totals(shift: Shift) -> Text {
+  totals = Totals(shift.machine, shift.setup.sizes)
+  sizes = totals.sizes.map(size => {
+    "size {size.class.count}: {amount(size.fruit)}, {size.full} full, {size.short} short\n"
+  })
+
+  sizes.join("") + "rejected: {amount(totals.rejected)}\nleft over: {amount(totals.left_over)}\n"
 }
 
 fn summary(shift: Shift) -> Text {

@@ -74,6 +74,25 @@ pub fn Machine.unshipped(self) -> List<PackedCarton> {
   @chutes.map(chute => chute.carton).filter(carton => not carton.fruit.is_empty())
 }
 
+// The fruit that's neither shipped nor rejected: in the hopper, on the belt, in a lane or spilled.
+pub fn Machine.ungraded(self) -> List<Fruit> {
+  claim every fruit: Fruit {
+    result.count_of(fruit)
+        + @shipped.sum(carton => carton.fruit.count_of(fruit))
+        + @rejected.count_of(fruit)
+      == if @is_in_crop(fruit) { 1 } else { 0 }
+  }
+
+  var found = copy @spilled
+  for at in @fed..@crop.size { found.push(Fruit { id: at + 1, grams: @crop[at] }) }
+  for cup in @cups {
+    if cup is some(carried) { found.push(carried) }
+  }
+
+  for chute in @chutes { found.extend(chute.carton.fruit) }
+  found
+}
+
 pub fn Machine.on_belt(self) -> Size { @cups.count(cup => cup is not none) }
 
 pub fn Machine.is_finished(self) -> Bool {

@@ -1,6 +1,10 @@
 // The terms in which claims describe the machine.
 part of machine
 
+pub spec fn Machine.is_in_crop(self, fruit: Fruit) -> Bool {
+  @crop.get(fruit.id - 1) == fruit.grams
+}
+
 // Whether this fruit, with this weight, has left the hopper.
 pub spec fn Machine.has_fed(self, fruit: Fruit) -> Bool {
   1 <= fruit.id <= @fed and @crop.get(fruit.id - 1) == fruit.grams
