@@ -18,6 +18,21 @@ pub proof fn same_choices_same_state(a: Controller, b: Controller) {
   require every at in 0..a.grader.applied { a.replica.log[at] == b.replica.log[at] }
 
   claim identical(a.grader, b.grader)
+
+  replays_match(a, b, a.grader.applied)
+}
+
+pub proof fn replays_match(a: Controller, b: Controller, count: Int) {
+  require identical(a.grader.setup, b.grader.setup),
+    count <= a.replica.log.size,
+    count <= b.replica.log.size
+  require every at in 0..count { a.replica.log[at] == b.replica.log[at] }
+  claim identical(
+    replayed(a.grader.setup, a.replica.log, count),
+    replayed(b.grader.setup, b.replica.log, count),
+  )
+
+  if count > 0 { replays_match(a, b, count - 1) }
 }
 
 spec fn drops_are_logged(grader: Grader, log: [Entry]) -> Bool {

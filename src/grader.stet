@@ -128,9 +128,11 @@ pub fn Grader.apply(edit self, choice: Choice) {
   // Nothing else makes a fruit miss its drop.
   claim every id, rider in old @riders { affects(choice, id, rider) or @riders.get(id) == rider }
 
-  // A fruit that fits no size is set to drop into the bin each time that it's weighed, whatever the
-  // lanes hold, and takes none of them.
-  claim if choice is :weighed(weighing) and is_reject(choice, @setup.sizes) {
+  // A fruit that has no carton and fits no size is set to drop into the bin each time that it's
+  // weighed, whatever the lanes hold, and takes none of them.
+  claim if choice is :weighed(weighing)
+      and is_reject(choice, @setup.sizes)
+      and not (old @packing.assigned).has(weighing.fruit.id) {
     @rejects.get(weighing.fruit.id)?.position == weighing.position + distance_to_gate(@setup.bin())
       and identical(@packing, old @packing)
       and identical(@riders, old @riders)
@@ -212,18 +214,24 @@ fn Grader.weigh(edit self, weighing: Weighing) {
 
   // The belt has come this far, so earlier drops are done with.
   @rejects.retain((_, drop) => drop.position > weighing.position)
-  class = @setup.sizes.class_of(weighing.fruit.grams) else {
-    @rejects[id] = Drop { position: weighing.reaches_gate_at(@setup.bin()), choice: @applied }
-    return
+
+  if @packing.assigned.get(id) is some(carton) {
+    // If the fruit isn't riding, it has landed, and this reading came late.
+    if @riders.has(id) {
+      @riders[id] = Rider { carton, drop: @drop_at(carton.lane, weighing) }
+    }
+  } else if @setup.sizes.class_of(weighing.fruit.grams) is some(class) {
+    // With no carton free, the fruit goes around and is weighed again.
+    if @packing.assign(weighing.fruit, class) is some(carton) {
+      @riders[id] = Rider { carton, drop: @drop_at(carton.lane, weighing) }
+    }
+  } else {
+    @rejects[id] = @drop_at(@setup.bin(), weighing)
   }
+}
 
-  // If the fruit has a carton but isn't riding, it has landed, and this reading came late.
-  if @packing.assigned.has(id) and not @riders.has(id) { return }
-
-  // With no carton free, the fruit goes around and is weighed again.
-  carton = (@packing.assigned.get(id) else @packing.assign(weighing.fruit, class)) else return
-  drop = Drop { position: weighing.reaches_gate_at(carton.lane), choice: @applied }
-  @riders[id] = Rider { carton, drop }
+fn Grader.drop_at(self, outlet: Outlet, weighing: Weighing) -> Drop {
+  Drop { position: weighing.reaches_gate_at(outlet), choice: @applied }
 }
 
 fn Grader.land(edit self, id: FruitId) {

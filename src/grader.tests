@@ -95,3 +95,9 @@ test "a reject is forgotten once the belt is past its drop, and gets another if 
   grader.apply(reject(1, 146))
   expect grader.rejects[1] == Drop { position: 165, choice: 3 }
 }
+
+test "a fruit that has a carton keeps it, whatever it weighs the next time" {
+  grader = replay([:carton_ready(carton), weighed(1, 100), reject(1, 146)])
+  expect grader.riders[1] == Rider { carton, drop: Drop { position: 159, choice: 2 } }
+  expect grader.rejects.is_empty()
+}

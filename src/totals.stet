@@ -26,7 +26,12 @@ pub fn Totals.new(machine: Machine, sizes: Sizes) -> Totals {
     left_over: machine.ungraded(),
   }
 
-  for carton in machine.shipped {
+  for at, carton in machine.shipped {
+    invariant every fruit: Fruit {
+      totals.count_of(fruit) + machine.shipped[at..].sum(later => later.fruit.count_of(fruit))
+        == if machine.is_in_crop(fruit) { 1 } else { 0 }
+    }
+
     class = carton.class(sizes)
     if edit totals.sizes.first_where(size => size.class == class) is some(size) {
       size.fruit.extend(carton.fruit)

@@ -111,6 +111,7 @@ pub proof fn hand_on(machine: Machine, node: Controller, earlier: Controller) {
     matches(machine, node)
   }
 
+  controller.replays_match(node, earlier, earlier.grader.applied)
   replay_carries_on(
     node.grader.setup, node.replica.log, node.grader.applied, earlier.grader.applied,
   )

@@ -47,6 +47,12 @@ pub proof fn only_misfits_are_rejected(shift: Shift, fruit: Fruit) {
   } else {
     every carton in shift.machine.cartons() { not carton.fruit.has(fruit) }
   }
+
+  prove every carton in shift.machine.cartons() {
+    if carton.fruit.has(fruit) { fits_a_size(shift, fruit) }
+  } by {
+    real_cartons_keep_the_rules(shift, carton)
+  }
 }
 
 // No fruit is spilled.
@@ -94,6 +100,7 @@ pub proof fn complete_shift_grades_all(shift: Shift, id: FruitId) {
   claim shift.machine.crop.get(id - 1) is some(grams) and is_graded(shift, Fruit { id, grams })
 
   machine.finished_has_graded_all(shift.machine, id)
+  only_misfits_are_rejected(shift, Fruit { id, grams: shift.machine.crop[id - 1] })
 }
 
 // The machine only fires a gate that's armed, and a majority of the nodes' disks hold the weighing

@@ -83,14 +83,35 @@ pub fn Machine.ungraded(self) -> List<Fruit> {
       == if @is_in_crop(fruit) { 1 } else { 0 }
   }
 
-  var found = copy @spilled
-  for at in @fed..@crop.size { found.push(Fruit { id: at + 1, grams: @crop[at] }) }
-  for cup in @cups {
-    if cup is some(carried) { found.push(carried) }
+  carried = @cups.filter_map(cup => cup)
+  in_lanes = @chutes.flat_map(chute => chute.carton.fruit)
+  prove every fruit: Fruit { carried.count_of(fruit) == @cups.count(cup => cup == fruit) }
+  prove every fruit: Fruit {
+    in_lanes.count_of(fruit) == @chutes.sum(chute => chute.carton.fruit.count_of(fruit))
   }
 
-  for chute in @chutes { found.extend(chute.carton.fruit) }
-  found
+  prove every fruit: Fruit {
+    @places_of(fruit) == if @has_fed(fruit) { 1 } else { 0 }
+  }
+
+  @in_hopper() + carried + in_lanes + @spilled
+}
+
+fn Machine.in_hopper(self) -> List<Fruit> {
+  claim every fruit: Fruit {
+    result.count_of(fruit) == if @is_in_crop(fruit) and fruit.id > @fed { 1 } else { 0 }
+  }
+
+  var waiting = List<Fruit>()
+  for at in @fed..@crop.size {
+    invariant every fruit: Fruit {
+      waiting.count_of(fruit) == if @is_in_crop(fruit) and @fed < fruit.id <= at { 1 } else { 0 }
+    }
+
+    waiting.push(Fruit { id: at + 1, grams: @crop[at] })
+  }
+
+  waiting
 }
 
 pub fn Machine.on_belt(self) -> Size { @cups.count(cup => cup is not none) }
@@ -169,14 +190,16 @@ fn Machine.load_scale(edit self) -> Fruit? {
 fn Machine.fire_gates(edit self) -> List<Outlet> {
   claim @has_tipped(old self, @position) and @has_only_emptied(old self)
 
+  bin = @bin()
   outlets = @armed.filter(gate => gate.position == @position).map(gate => gate.outlet)
   @armed.retain(gate => gate.position > @position)
   for outlet in outlets {
     invariant @has_tipped(old self, @position) and @has_only_emptied(old self)
+    invariant every fruit: Fruit { @places_of(fruit) == (old self).places_of(fruit) }
 
     cup = @cup_at(distance_to_gate(outlet))
     fruit = @cups[cup].take() else continue
-    if outlet == @bin() {
+    if outlet == bin {
       @rejected.push(fruit)
       continue
     }
