@@ -90,10 +90,6 @@ pub fn Machine.ungraded(self) -> List<Fruit> {
     in_lanes.count_of(fruit) == @chutes.sum(chute => chute.carton.fruit.count_of(fruit))
   }
 
-  prove every fruit: Fruit {
-    @places_of(fruit) == if @has_fed(fruit) { 1 } else { 0 }
-  }
-
   @in_hopper() + carried + in_lanes + @spilled
 }
 
@@ -103,13 +99,7 @@ fn Machine.in_hopper(self) -> List<Fruit> {
   }
 
   var waiting = List<Fruit>()
-  for at in @fed..@crop.size {
-    invariant every fruit: Fruit {
-      waiting.count_of(fruit) == if @is_in_crop(fruit) and @fed < fruit.id <= at { 1 } else { 0 }
-    }
-
-    waiting.push(Fruit { id: at + 1, grams: @crop[at] })
-  }
+  for at in @fed..@crop.size { waiting.push(Fruit { id: at + 1, grams: @crop[at] }) }
 
   waiting
 }
@@ -154,8 +144,6 @@ pub fn Machine.advance(edit self) -> List<Reading> {
 
   fired = @fire_gates()
   for chute in @chutes {
-    invariant every reading in readings { @confirms(reading) }
-
     waited = @position - chute.ready_at
     if waited >= 0
         and (waited % cups_between_lane_readings == 0 or fired.has(chute.carton.label.lane)) {

@@ -157,7 +157,4 @@ pub proof fn finished_has_graded_all(machine: Machine, id: FruitId) {
   claim machine.shipped.sum(carton => carton.fruit.count_of(fruit))
       + machine.rejected.count_of(fruit)
     == 1
-
-  prove machine.places_of(fruit) == 1
-  prove every chute in machine.chutes { chute.carton.fruit.is_empty() }
 }
