@@ -1,8 +1,10 @@
 # Notes
 
 ## Open questions about the spec
-- **Should the summary's total leave out the rejects too?** The ticket says that its "Shipped" does.
-  Here that's the first number alone, so a crop of 11 with 2 rejects gives "Shipped 9 of 11 fruit".
+- **What of a fruit that's already on its way when its carton's time is up?** The ticket says that
+  the carton is then closed and shipped, but rules 1 and 3 forbid moving the fruit or leaving it
+  with no carton. So the carton is given no more fruit from that moment, and leaves once those on
+  their way have landed. With no fault, that's within 4 seconds in lane 10, and 78 in lane 255.
 
 ## Rules that must always hold
 They hold for any sizes and any crop, whatever fails.
@@ -21,6 +23,8 @@ They hold for any sizes and any crop, whatever fails.
    then.
 10. A fruit that fits a size is never rejected, and one that fits none never lands in a carton.
 11. The totals count each fruit of the crop exactly once.
+12. With `--fill-time`, no carton is closed short before its time is up.
+13. More fruit of its size never extends a carton's time.
 
 ## Other rules
 - Without `--sizes`, the sizes are the counts of a 4 kg carton. They start at 300 g (size 12), 260 g
@@ -33,14 +37,21 @@ They hold for any sizes and any crop, whatever fails.
 - The reject bin's gate is where one more lane's would be, on the belt's way back to the scale. A
   reject never takes or waits for a lane, and isn't counted in a "leads" line. One that misses the
   gate goes around, which counts as an extra lap.
-- The report lists the rejects after any cartons that are still in their lanes.
-- A fruit joins the started carton of its size, or else starts the empty one that has waited
-  longest. With neither, it goes around unassigned. So does a fruit whose weighing isn't logged.
+- The report lists the rejects after any cartons that are still in their lanes. Its summary leaves
+  them out of the first number alone, so a crop of 11 with 2 rejects gives "Shipped 9 of 11 fruit".
+- A fruit joins the started carton of its size, if that has room and time left, or else starts the
+  empty one that has waited longest. With neither, it goes around unassigned. So does a fruit whose
+  weighing isn't logged.
 - A fruit that goes around again keeps its carton, which waits a lap for it. A successor can't tell
   whether the old leader fired a gate, so giving the place away could overfill the carton.
-- A carton is closed short once no fruit has landed in it for 15 seconds and none is on the way, so
-  that another size can have the lane. That's also how the last cartons of a shift leave. A fault
-  can make it later, since a restart sets a node's timers afresh, but never sooner.
+- Without `--fill-time`, a carton is closed short once no fruit has landed in it for 15 seconds and
+  none is on the way, so that another size can have the lane. That's also how the last cartons of a
+  shift leave. A fault can make it later, since a restart sets a node's timers afresh, but never
+  sooner.
+- With `--fill-time`, each node counts a carton's time from when it replays the first landing in it,
+  and the leader's count decides. A successor carries on with its own count, which starts afresh
+  only if it restarts. A fruit that's weighed before the time is up still joins the carton.
+- Waiting for a carton's time to be up isn't progress, so it counts toward abandoning the shift.
 - The belt never stops, even with no leader. It moves 10 cups a second, feeds about 7 fruit a
   second after a 2-second start, and takes 2 seconds to change a carton.
 - A takeover's "past the gate" counts fruit that wasn't known to have landed, by where the successor
