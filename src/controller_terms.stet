@@ -126,7 +126,7 @@ pub spec fn is_founded(choice: Choice, reading: Reading?) -> Bool {
     :weighed(weighing) => reading is some(:weighed(heard)) and heard == weighing
     :landed(id) => reading is some(:lane(_, landed)) and landed.has(id)
     :carton_ready(label) => reading is some(:lane(carton, _)) and carton == label
-    :carton_idle(_, _) | :took_over(_, _) => true
+    :carton_idle(_, _) | :carton_expired(_) | :took_over(_, _) => true
   }
 }
 

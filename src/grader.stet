@@ -15,6 +15,7 @@ pub type Choice =
   | landed(FruitId)
   | carton_ready(Label)
   | carton_idle(label: Label, landed: Size)  // The timer was set when this many had landed in it.
+  | carton_expired(Label)                    // Its time to fill is up.
   | took_over(node: Size, position: Position)
 
 // When to tip a fruit, and the index of the choice that this rests on.
@@ -81,20 +82,23 @@ spec fn affects(choice: Choice, id: FruitId, rider: Rider) -> Bool {
     :weighed(weighing) => weighing.fruit.id == id
     :landed(landed) => landed == id
     :took_over(_, position) => rider.drop is some(drop) and drop.position <= position
-    :carton_ready(_) | :carton_idle(_, _) => false
+    :carton_ready(_) | :carton_idle(_, _) | :carton_expired(_) => false
   }
 }
 
-// Whether this choice finishes the carton: it's the landing of its last fruit, or an idle timer
-// that was set after all of its fruit had landed.
+// Whether this choice finishes the carton: it's the landing of its last fruit, once it's full or
+// out of time, or the end of its time with no fruit on the way, or an idle timer that was set after
+// all of its fruit had landed.
 spec fn Grader.is_finished_by(self, label: Label, choice: Choice) -> Bool {
   class = @packing.cartons.get(label)?.class else return false
   match choice {
     :landed(last) => @riders.get(last)?.carton == label
-      and @packing.cartons[label].fruit.size == class.count
+      and (@packing.cartons[label].fruit.size == class.count or @packing.cartons[label].is_expired)
       and every id, rider in @riders { id == last or rider.carton != label }
     :carton_idle(idle, landed) => idle == label
       and @packing.cartons[label].fruit.size == landed
+      and every _, rider in @riders { rider.carton != label }
+    :carton_expired(expired) => expired == label
       and every _, rider in @riders { rider.carton != label }
     else => false
   }
@@ -192,6 +196,7 @@ pub fn Grader.apply(edit self, choice: Choice) {
     :landed(id) => @land(id)
     :carton_ready(label) => @packing.add_carton(label)
     :carton_idle(label, landed) => @close_if_idle(label, landed)
+    :carton_expired(label) => @expire(label)
     :took_over(node, position) => @take_over(node, position)
   }
 
@@ -236,9 +241,14 @@ fn Grader.drop_at(self, outlet: Outlet, weighing: Weighing) -> Drop {
 
 fn Grader.land(edit self, id: FruitId) {
   rider = @riders.swap_remove(id) else return
-  if @packing.cartons[rider.carton].is_full() and @is_waiting(rider.carton) {
+  if not @packing.cartons[rider.carton].takes_more() and @is_waiting(rider.carton) {
     @packing.close(rider.carton)
   }
+}
+
+// A fruit keeps its carton, so one that has fruit on the way is closed by the last landing instead.
+fn Grader.expire(edit self, label: Label) {
+  if @is_waiting(label) { @packing.close(label) } else { @packing.expire(label) }
 }
 
 // A landing only resets the timer once it's committed, so a timer can run out with a later landing

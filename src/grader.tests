@@ -101,3 +101,31 @@ test "a fruit that has a carton keeps it, whatever it weighs the next time" {
   expect grader.riders[1] == Rider { carton, drop: Drop { position: 159, choice: 2 } }
   expect grader.rejects.is_empty()
 }
+
+test "a carton closes when its time is up, and later fruit starts another" {
+  next = Label { lane: 2, number: 1 }
+  var grader = replay([:carton_ready(carton), :carton_ready(next), weighed(1, 100), :landed(1)])
+  grader.apply(:carton_expired(carton))
+  expect grader.packing.open == [next]
+  grader.apply(weighed(2, 300))
+  expect grader.riders[2].carton == next
+}
+
+test "a carton whose time is up takes no more, but waits for the fruit that's on its way" {
+  var grader = replay([:carton_ready(carton), weighed(1, 100), :landed(1), weighed(2, 200)])
+  for choice in [Choice.carton_expired(carton), weighed(3, 201), :took_over(2, 213)] {
+    grader.apply(choice)
+  }
+
+  expect grader.packing.open == [carton] and not grader.packing.assigned.has(3)
+  grader.apply(weighed(2, 246))
+  expect grader.riders[2] == Rider { carton, drop: Drop { position: 259, choice: 7 } }
+  grader.apply(:landed(2))
+  expect grader.packing.open.is_empty()
+}
+
+test "an empty carton has no time limit, and nor has one that's unknown" {
+  expired: Choice = :carton_expired(carton)
+  expect replay([expired, :carton_ready(carton), expired]).packing
+    == replay([:carton_ready(carton)]).packing
+}

@@ -14,8 +14,15 @@ pub Label is Shown {
 }
 
 // The fruit assigned to one carton. The first of them sets its size class.
-pub type Carton { pub readonly class: SizeClass? = none, pub readonly fruit: List<Fruit> = [] }
+pub type Carton {
+  pub readonly class: SizeClass? = none,
+  pub readonly fruit: List<Fruit> = [],
+  // Its time ran out with fruit on the way. It waits for those, and takes no more.
+  pub readonly is_expired: Bool = false,
+}
   claim (@class is none) == @fruit.is_empty()
+  // An empty carton has no time limit.
+  claim not (@is_expired and @fruit.is_empty())
   // No carton mixes size classes, or exceeds its count.
   claim if @class is some(class) {
     @fruit.size <= class.count and every each in @fruit { class.fits(each.grams) }
@@ -27,7 +34,9 @@ pub type Carton { pub readonly class: SizeClass? = none, pub readonly fruit: Lis
 
 pub fn Carton.is_full(self) -> Bool { @class is some(class) and @fruit.size == class.count }
 
-fn Carton.wants(self, class: SizeClass) -> Bool { @class == class and not @is_full() }
+pub fn Carton.takes_more(self) -> Bool { not @is_full() and not @is_expired }
+
+fn Carton.wants(self, class: SizeClass) -> Bool { @class == class and @takes_more() }
 
 pub type Packing {
   pub readonly cartons: Map<Label, Carton> = Map(),
@@ -44,11 +53,13 @@ pub type Packing {
     @cartons.get(label) is some(carton) and any fruit in carton.fruit { fruit.id == id }
   }
 
-// Whether an open carton is empty, or is of this size and isn't full.
+// Whether an open carton is empty, or is of this size and has both room and time left.
 pub spec fn Packing.has_room_for(self, class: SizeClass) -> Bool {
   any label in @open {
     @cartons[label].fruit.is_empty()
-      or (@cartons[label].class == class and @cartons[label].fruit.size < class.count)
+      or (@cartons[label].class == class
+        and @cartons[label].fruit.size < class.count
+        and not @cartons[label].is_expired)
   }
 }
 
@@ -70,6 +81,11 @@ pub fn Packing.add_carton(edit self, label: Label) {
   @open.push(label)
 }
 
+pub fn Packing.expire(edit self, label: Label) {
+  edit carton = @cartons.get(label) else return
+  if not carton.fruit.is_empty() { carton.is_expired = true }
+}
+
 pub fn Packing.close(edit self, label: Label) { @open.retain(other => other != label) }
 
 pub fn Packing.is_closed(self, label: Label) -> Bool {
@@ -89,10 +105,12 @@ fn Packing.carton_for(self, class: SizeClass) -> Label? {
 pub fn Packing.assign(edit self, fruit: Fruit, class: SizeClass) -> Label? {
   require not @assigned.has(fruit.id), class.fits(fruit.grams)
 
-  // A fruit is only turned away if each open carton is full or has another size.
+  // A fruit is only turned away if each open carton is full, is out of time or has another size.
   claim (result is none) == every label in old @open {
     (old @cartons)[label].class is some(other)
-      and (other != class or (old @cartons)[label].fruit.size == other.count)
+      and (other != class
+        or (old @cartons)[label].fruit.size == other.count
+        or (old @cartons)[label].is_expired)
   }
 
   claim if result is some(label) {

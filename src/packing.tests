@@ -49,3 +49,12 @@ test "a carton takes exactly its count, at either end of the range" {
   expect packing.cartons[first].is_full()
   expect packing.assign(Fruit { id: 999, grams: 200 }, class) is none
 }
+
+test "a carton whose time is up is passed over for an empty one" {
+  var packing = with_cartons([first, second])
+  expect packing.offer(Fruit { id: 1, grams: 300 }) == first
+  packing.expire(first)
+  expect packing.offer(Fruit { id: 2, grams: 300 }) == second
+  packing.expire(second)
+  expect packing.offer(Fruit { id: 3, grams: 300 }) is none
+}

@@ -19,7 +19,7 @@ pub spec fn is_fact(machine: Machine, choice: Choice) -> Bool {
     :weighed(weighing) => machine.has_weighed(weighing)
     :landed(id) => machine.has_left_belt(id)
     :carton_ready(label) => machine.has_offered(label)
-    :carton_idle(_, _) | :took_over(_, _) => true
+    :carton_idle(_, _) | :carton_expired(_) | :took_over(_, _) => true
   }
 }
 

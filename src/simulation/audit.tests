@@ -55,6 +55,7 @@ test "the quick comparison sees whatever the latest choice changed" {
     :landed(9),
     :carton_ready(Label { lane: 2, number: 1 }),
     :carton_idle(label, 1),
+    :carton_expired(label),
     :took_over(0, 0),
     :took_over(1, 0),
   ]
@@ -63,9 +64,9 @@ test "the quick comparison sees whatever the latest choice changed" {
   a.apply(weighed(1, 300, 1))
   if each(false, true) { a.apply(:landed(1)) }
   var b = copy a
-  a.apply(choices[each(0..9)])
+  a.apply(choices[each(0..10)])
   expect not are_diverging(a, b)
-  b.apply(choices[each(0..9)])
+  b.apply(choices[each(0..10)])
   expect are_diverging(a, b) == (a != b)
 }
 
