@@ -7,7 +7,7 @@ import random
 import ./belt { Outlet, Position, distance_to_gate }
 import ./grader { Choice, Drop, Grader, Setup, calls_for, is_reject }
 import ./packing { FruitId, Label }
-import ./replica { Entry, Message, Replica }
+import ./replica { Entry, Message, Replica, Term }
 import ./safety/controllers { before_takeover, has_proposed, has_stood }
 import ./safety/link { State, state_of }
 import ./signals { Command, Gate, Reading }
@@ -20,6 +20,9 @@ const idle_timeout = 15s
 // A gate's command is sent at each of this many cups before it's due, in case some are lost.
 const gate_notice = 4
 
+// When a carton's time is up, and the latest term in which this node logged that.
+data FillTimer { due: Duration, logged_in: Term? = none }
+
 // Times are read from the node's own clock, and are never compared with another node's.
 pub type Controller {
   pub readonly replica: Replica,
@@ -30,6 +33,7 @@ pub type Controller {
   election_at: Duration = 0s,
   send_at: Duration = 0s,
   idle_at: Map<Label, Duration> = Map(),
+  fill_timers: Map<Label, FillTimer> = Map(),
 }
   // Only committed choices are replayed, and each drop comes from one of them.
   claim @grader.applied <= @replica.committed and drops_are_logged(@grader, @replica.log)
@@ -60,7 +64,7 @@ pub fn Controller.tick(edit self, now: Duration) -> List<Message> {
   @now = now
   if @replica.is_leader() {
     @put_off_election()
-    @run_idle_timers()
+    if @grader.setup.fill_time is none { @run_idle_timers() } else { @run_fill_timers() }
   } else if now >= @election_at {
     @stand()
   }
@@ -185,6 +189,23 @@ fn Controller.run_idle_timers(edit self) {
   }
 }
 
+// The choice is lost if this node is replaced first, so it's logged again in each term that it
+// leads.
+fn Controller.run_fill_timers(edit self) {
+  claim if (old self).is_caught_up() { @is_caught_up() }
+  claim has_only_proposed(@replica, state_of(old @replica), none)
+
+  var expired = List<Label>()
+  for carton, edit timer in @fill_timers {
+    if timer.due <= @now and timer.logged_in != @replica.term {
+      timer.logged_in = @replica.term
+      expired.push(carton)
+    }
+  }
+
+  for carton in expired { @choose(:carton_expired(carton)) }
+}
+
 fn Controller.put_off_election(edit self) {
   spread = @rng.below(election_spread_ms_per_node * @replica.nodes)
   @election_at = @now + min_election_timeout + Duration.from_ms(spread)
@@ -220,10 +241,15 @@ fn Controller.catch_up(edit self) {
 
     // Followers keep these timers too, so that they're already running after a takeover.
     if choice is :landed(id) and @grader.riders.get(id) is some(rider) {
-      @idle_at[rider.carton] = @now + idle_timeout
+      if @grader.setup.fill_time is some(time) {
+        _ = @fill_timers.get_or_insert(rider.carton, FillTimer { due: @now + time })
+      } else {
+        @idle_at[rider.carton] = @now + idle_timeout
+      }
     }
 
     @grader.apply(choice)
     @idle_at.retain((carton, _) => @grader.packing.open.has(carton))
+    @fill_timers.retain((carton, _) => @grader.packing.has_time_left(carton))
   }
 }

@@ -5,7 +5,11 @@ import ./packing { Fruit, FruitId, Label, Lane, Packing }
 import ./sizes { Sizes }
 
 // What every node is told before the shift begins.
-pub data Setup { sizes: Sizes, lanes: Lane }
+pub data Setup {
+  sizes: Sizes,
+  lanes: Lane,
+  fill_time: Duration? = none,  // How long a carton has to fill, in place of the idle timer.
+}
 
 pub fn Setup.bin(self) -> Outlet { bin_outlet(@lanes) }
 

@@ -95,6 +95,11 @@ pub fn Packing.is_closed(self, label: Label) -> Bool {
   @cartons.has(label) and not @open.has(label)
 }
 
+// Whether the carton is still in its lane, and its time isn't up.
+pub fn Packing.has_time_left(self, label: Label) -> Bool {
+  @open.has(label) and not @cartons[label].is_expired
+}
+
 // A carton that has been started comes first, and then the empty one that has waited longest.
 fn Packing.carton_for(self, class: SizeClass) -> Label? {
   @open.first_where(label => @cartons[label].wants(class))
