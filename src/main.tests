@@ -568,3 +568,71 @@ test "a shift that breaks a rule is still totaled, and exits with 4" with scenar
     expect ended.stdout.ends_with("rejected: 0 fruit, 0 g\nleft over: 1 fruit, 265 g\n")
   })
 }
+
+test "a fill time is a whole number of seconds from 1 to 540, and --help lists it" with scenarios {
+  with_tool(() => {
+    for seconds in ["0", "541"] {
+      expect run_command("--fill-time {seconds}") == CommandResult {
+        exit_code: 2,
+        stderr: "grader: --fill-time must be 1 to 540 (see --help)\n",
+      }
+    }
+
+    for seconds in ["-1", "1.5", "90s", "soon", ""] {
+      ended = run_command("--fill-time {seconds}")
+      expect ended.exit_code == 2 and ended.stdout == "" and ended.stderr.contains("--fill-time")
+    }
+
+    expect run_command("--help").stdout.contains("--fill-time N")
+  })
+}
+
+// Totals a crop of these weights, with `gap` rejects of 100 g between each and the next.
+fn expect_totals(sizes: Str, weights: [Int], gap: Size, options: Str, expected: Str) {
+  rejects = gap * (weights.size - 1)
+  rest = "rejected: {rejects} fruit, {100 * rejects} g\nleft over: 0 fruit, 0 g\n"
+  with_tool(() => {
+    write_file("sizes.txt", sizes)
+    write_file("crop.txt", weights.map(grams => "{grams}\n").join("100\n".repeat(gap)))
+    expect run_command("--sizes sizes.txt --crop crop.txt {options} --totals")
+      == CommandResult { stdout: expected + rest }
+  })
+}
+
+const calm = "--lanes 2 --crashes 0 --loss 0"
+
+test "a fill time takes the place of the 15 seconds" with scenarios {
+  (option, cartons) = each(("", "0 full, 3 short"), (" --fill-time 90", "1 full, 0 short"))
+  expected = "size 3: 3 fruit, 660 g, {cartons}\n"
+  expect_totals("3 200 249\n", [210, 220, 230], 175, calm + option, expected)
+}
+
+test "a fill time may be shorter than the 15 seconds" with scenarios {
+  expected = "size 3: 3 fruit, 660 g, 0 full, 3 short\n"
+  expect_totals("3 200 249\n", [210, 220, 230], 77, "{calm} --fill-time 1", expected)
+}
+
+test "a trickle of fruit doesn't keep a carton past its fill time" with scenarios {
+  expected = "size 5: 5 fruit, 1145 g, 0 full, 3 short\n"
+  expect_totals("5 200 249\n", [210, 220, 230, 240, 245], 140, "{calm} --fill-time 31", expected)
+}
+
+test "cartons keep their fill time through every kind of fault" with scenarios {
+  expect_totals(
+    "3 200 249\n2 250 299\n",
+    [210, 260, 220, 270, 230, 280],
+    90,
+    "--nodes 5 --crashes 12 --partitions 3 --blackouts 2 --loss 10 --fill-time 300",
+    "size 2: 3 fruit, 810 g, 1 full, 1 short\nsize 3: 3 fruit, 660 g, 1 full, 0 short\n",
+  )
+}
+
+test "a fruit can wait out the longest fill time for the only lane" with scenarios {
+  expect_totals(
+    "3 200 249\n2 250 299\n",
+    [210, 260],
+    0,
+    "--lanes 1 --crashes 0 --fill-time 540",
+    "size 2: 1 fruit, 260 g, 0 full, 1 short\nsize 3: 1 fruit, 210 g, 0 full, 1 short\n",
+  )
+}

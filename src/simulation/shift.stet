@@ -15,20 +15,22 @@ import ./machine { Machine }
 import ./network { Network, Percent }
 
 pub data Plan {
-  fruit: u32? = none,   // how many avocados to draw and grade (300 by default)
-  lanes: Lanes = 10,    // how many carton lanes the machine has
-  nodes: Nodes = 3,     // how many controllers there are
-  crashes: u16 = 3,     // how many crashes: two in three hit the leader, and the rest any node
+  fruit: u32? = none,  // how many avocados to draw and grade (300 by default)
+  lanes: Lanes = 10,  // how many carton lanes the machine has
+  nodes: Nodes = 3,  // how many controllers there are
+  crashes: u16 = 3,  // how many crashes: two in three hit the leader, and the rest any node
   partitions: u16 = 0,  // how many times the leader is cut off from the other nodes
-  blackouts: u16 = 0,   // how many times all of the nodes crash at once
-  loss: Percent = 2,    // the percentage of packets that the network loses
-  seed: u64 = 1,        // picks the crop, and the timing of everything
+  blackouts: u16 = 0,  // how many times all of the nodes crash at once
+  loss: Percent = 2,  // the percentage of packets that the network loses
+  seed: u64 = 1,  // picks the crop, and the timing of everything
+  fill_time: FillSeconds? = none,  // how many seconds a carton has to fill, from its first fruit
 }
 
 pub Plan is cli.Cli
 
 pub type Lanes = Int where 1 <= it <= 255
 pub type Nodes = Int where 1 <= it <= 255
+pub type FillSeconds = Int where 1 <= it <= 540
 
 const usual_fruit = 300
 const time_per_step = 10ms
@@ -85,7 +87,8 @@ pub type Shift {
   claim every packet in @network.packets() { is_genuine(@history, @machine, packet) }
 
 pub fn Shift.new(plan: Plan, sizes: Sizes = standard, own_crop: List<Grams>? = none) -> Shift {
-  setup = Setup { sizes, lanes: Lane(plan.lanes) }
+  fill_time = plan.fill_time.map(seconds => Duration.from_seconds(seconds))
+  setup = Setup { sizes, lanes: Lane(plan.lanes), fill_time }
   var rng = random.new(plan.seed)
   fruit: Size = own_crop?.size else plan.fruit else usual_fruit
 
