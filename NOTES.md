@@ -50,7 +50,7 @@ They hold for any sizes and any crop, whatever fails.
   sooner.
 - With `--fill-time`, each node counts a carton's time from when it replays the first landing in it,
   and the leader's count decides. A successor carries on with its own count, which starts afresh
-  only if it restarts. A fruit that's weighed before the time is up still joins the carton.
+  only if it restarts. Fruit joins the carton until the leader logs that its time is up.
 - Waiting for a carton's time to be up isn't progress, so it counts toward abandoning the shift.
 - The belt never stops, even with no leader. It moves 10 cups a second, feeds about 7 fruit a
   second after a 2-second start, and takes 2 seconds to change a carton.

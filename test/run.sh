@@ -51,9 +51,13 @@ check_shift 300 --lanes 255
 check_shift 300 --nodes 255
 check_shift 300 --crashes 1000
 check_shift 2000 --nodes 5 --crashes 40 --partitions 20 --blackouts 5 --loss 25
+check_shift 2000 --nodes 5 --crashes 40 --partitions 20 --blackouts 5 --loss 25 --fill-time 1
+check_shift 300 --lanes 255 --fill-time 540
+check_shift 300 --lanes 1 --fill-time 540
 
 # The fruit is shipped, but the nodes are never all up to date at once.
 check_shift 1 --nodes 255 --loss 65 --seed 11
 
 # An eight-hour shift.
 check_shift 200000 --crashes 100 --partitions 20 --blackouts 5
+check_shift 200000 --crashes 100 --partitions 20 --blackouts 5 --fill-time 20

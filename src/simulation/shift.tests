@@ -260,6 +260,103 @@ test "whatever fails, a short carton only leaves 15 seconds or more after its la
   expect not shift.machine.shipped.is_empty()
 }
 
+// When each fruit was given its carton and when it really landed, and when each carton left.
+data Sightings {
+  assigned_at: Map<FruitId, Duration> = Map(),
+  landed_at: Map<FruitId, Duration> = Map(),
+  left_at: List<Duration> = [],
+}
+
+fn Shift.watch_to_the_end(edit self) -> Sightings {
+  var seen = Sightings {}
+  while not @is_over() {
+    @step()
+    for node in @nodes {
+      :running(it) = node else continue
+      for id, _ in it.grader.riders { _ = seen.assigned_at.get_or_insert(id, @now) }
+    }
+
+    for carton in @machine.unshipped() {
+      for fruit in carton.fruit { _ = seen.landed_at.get_or_insert(fruit.id, @now) }
+    }
+
+    seen.left_at.grow_to(@machine.shipped.size, @now)
+  }
+
+  @finish()
+  seen
+}
+
+// The times run from less than a fruit's trip to its lane to more than the idle timer's.
+test "whatever fails, a short carton only leaves once its fill time is up" (
+  seed: u64,
+  time: Few,
+  size: Few,
+  lanes: Few,
+  crashes: Few,
+  partitions: Few,
+  blackouts: Few,
+  loss: Few,
+) {
+  fill_time = 1 + time * time
+  var shift = Shift(Plan {
+    fruit: 50,
+    lanes: 3 + 2 * lanes,
+    nodes: 1 + size,
+    crashes: u16(crashes),
+    partitions: u16(partitions),
+    blackouts: u16(blackouts / 2),
+    loss: 7 * loss,
+    seed,
+    fill_time,
+  })
+
+  seen = shift.watch_to_the_end()
+  expect_all_shipped(shift)
+  for at, carton in shift.machine.shipped {
+    due = seen.landed_at[carton.fruit[0].id] + Duration.from_seconds(fill_time)
+    if not carton.is_full(standard) { expect seen.left_at[at] >= due }
+  }
+}
+
+// Even with no loss, a packet may be held up, and a lane only reports once a second.
+const leeway = 3s
+
+// Each fruit is of one size, so that it keeps coming. The cartons of 255 never fill in time.
+test "with no fault, a carton takes fruit until its time is up, and then leaves" {
+  (fill_time, count) = (each(1, 7, 20), each(12, 255))
+  plan = Plan { fruit: 200, lanes: each(1, 10), crashes: 0, loss: 0, seed: each(1, 2), fill_time }
+  var shift = Shift(plan, parse_sizes("{count} 1 65535"))
+  seen = shift.watch_to_the_end()
+  expect_all_shipped(shift)
+  for at, carton in shift.machine.shipped {
+    due = seen.landed_at[carton.fruit[0].id] + Duration.from_seconds(fill_time)
+    assigned_at = carton.fruit.map(fruit => seen.assigned_at[fruit.id]).max() else panic("empty")
+    landed_at = seen.landed_at[carton.fruit[carton.fruit.size - 1].id]
+    done_at = if carton.fruit.size == count { landed_at } else { max(landed_at, due) }
+    expect assigned_at < due + leeway
+    expect done_at <= seen.left_at[at] < done_at + leeway
+
+    // No later carton got a fruit that this one had room and time for.
+    expect carton.fruit.size == count
+      or not seen.assigned_at.any((_, time) => assigned_at < time < due)
+  }
+}
+
+test "a takeover keeps a carton's time, and only a blackout starts it again" {
+  (fault, lost) = each((Fault.leader_crash, 0s), (Fault.partition, 0s), (Fault.blackout, 500s))
+  var shift = Shift(Plan { fruit: 1, lanes: 1, crashes: 0, loss: 0, fill_time: 540 })
+  while shift.machine.unshipped().is_empty() { shift.step() }
+  due = shift.now + 540s
+  while shift.now < due - 40s { shift.step() }
+  shift.strike(fault, shift.leader() else panic("no leader"))
+  seen = shift.watch_to_the_end()
+
+  expect_all_shipped(shift)
+  outage = if fault is :blackout { 6s } else { 0s }
+  expect due + lost <= seen.left_at[0] < due + lost + outage + leeway
+}
+
 // The terms of the nodes that think they lead, and aren't cut off.
 fn Shift.leading_terms(self) -> List<Term> {
   @nodes.filter_map(node => {
