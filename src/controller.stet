@@ -39,6 +39,11 @@ pub type Controller {
   claim @grader.applied <= @replica.committed and drops_are_logged(@grader, @replica.log)
   // The grader's state depends on its setup and those choices, and on nothing else.
   claim identical(replayed(@grader.setup, @replica.log, @grader.applied), @grader)
+  // With a fill time, a carton has a timer from its first landing until it closes or its time is
+  // up.
+  claim times_started_cartons(@fill_timers, @grader)
+  // A timer is set for the whole fill time, and no later landing or takeover moves it.
+  claim every method { @keeps_timers(old self) }
 
 // Starts a node from what's on its disk, and rebuilds the rest by replaying the log.
 pub fn Controller.boot(
@@ -91,8 +96,17 @@ pub fn Controller.receive(edit self, message: Message) -> Message? {
 
   was_leader = @replica.is_leader()
   reply = @replica.receive(message)
+  spec was = state_of(old @replica)
+  spec informed = before_takeover(state_of(@replica), was)
+  prove if message.to == @replica.id { link.is_received(informed, was, message, reply) }
+  prove if @replica.is_leader() and not was_leader {
+    identical(@replica.log, old @replica.log) and @replica.committed == old @replica.committed
+  }
+
   if reply is not none { @put_off_election() }
   if @replica.is_leader() and not was_leader { @take_over() }
+  prove identical(before_takeover(state_of(@replica), was), informed)
+  prove has_only_proposed(@replica, informed, none)
   @catch_up()
   reply
 }
@@ -179,6 +193,7 @@ fn Controller.log_lane_news(edit self, carton: Label, landed: [FruitId]) {
 }
 
 fn Controller.run_idle_timers(edit self) {
+  proved require @grader.setup.fill_time is none
   claim if (old self).is_caught_up() { @is_caught_up() }
   claim has_only_proposed(@replica, state_of(old @replica), none)
 
@@ -195,15 +210,23 @@ fn Controller.run_fill_timers(edit self) {
   claim if (old self).is_caught_up() { @is_caught_up() }
   claim has_only_proposed(@replica, state_of(old @replica), none)
 
-  var expired = List<Label>()
-  for carton, edit timer in @fill_timers {
+  claim every carton, timer in old @fill_timers {
     if timer.due <= @now and timer.logged_in != @replica.term {
-      timer.logged_in = @replica.term
-      expired.push(carton)
+      is_logged(@replica.log, :carton_expired(carton))
     }
   }
 
-  for carton in expired { @choose(:carton_expired(carton)) }
+  expired = @fill_timers.filter_map((carton, timer) => {
+    if timer.due <= @now and timer.logged_in != @replica.term { carton } else { none }
+  })
+
+  for at, carton in expired {
+    invariant @keeps_timers(old self)
+    invariant every earlier in expired[..at] { is_logged(@replica.log, :carton_expired(earlier)) }
+
+    @fill_timers[carton].logged_in = @replica.term
+    @choose(:carton_expired(carton))
+  }
 }
 
 fn Controller.put_off_election(edit self) {
@@ -222,6 +245,7 @@ fn Controller.stand(edit self) {
 fn Controller.take_over(edit self) { @choose(:took_over(@replica.id, @position)) }
 
 fn Controller.choose(edit self, choice: Choice) {
+  proved require @is_timely(choice)
   claim @replica.log == old @replica.log + [Entry { term: @replica.term, choice }]
   claim @is_caught_up() and keeps_riders(@grader, old @grader, @replica.log)
   claim has_proposed(state_of(@replica), state_of(old @replica))
@@ -236,20 +260,34 @@ fn Controller.catch_up(edit self) {
 
   while @grader.applied < @replica.committed {
     invariant keeps_riders(@grader, old @grader, @replica.log)
+    invariant @keeps_timers(old self)
 
-    choice = @replica.log[@grader.applied].choice
-
-    // Followers keep these timers too, so that they're already running after a takeover.
-    if choice is :landed(id) and @grader.riders.get(id) is some(rider) {
-      if @grader.setup.fill_time is some(time) {
-        _ = @fill_timers.get_or_insert(rider.carton, FillTimer { due: @now + time })
-      } else {
-        @idle_at[rider.carton] = @now + idle_timeout
-      }
-    }
-
-    @grader.apply(choice)
-    @idle_at.retain((carton, _) => @grader.packing.open.has(carton))
-    @fill_timers.retain((carton, _) => @grader.packing.has_time_left(carton))
+    @replay_next()
   }
+}
+
+fn Controller.replay_next(edit self) {
+  proved require @grader.applied < @replica.committed
+  claim keeps_riders(@grader, old @grader, @replica.log)
+
+  choice = @replica.log[@grader.applied].choice
+
+  // Followers keep these timers too, so that they're already running after a takeover.
+  if choice is :landed(id) and @grader.riders.get(id) is some(rider) {
+    if @grader.setup.fill_time is some(time) {
+      _ = @fill_timers.get_or_insert(rider.carton, FillTimer { due: @now + time })
+    } else {
+      @idle_at[rider.carton] = @now + idle_timeout
+    }
+  }
+
+  @grader.apply(choice)
+  prove every carton: Label {
+    has_landing(@grader, carton)
+      == (has_landing(old @grader, carton)
+        or (choice is :landed(id) and (old @grader).riders.get(id)?.carton == carton))
+  }
+
+  @idle_at.retain((carton, _) => @grader.packing.open.has(carton))
+  @fill_timers.retain((carton, _) => @grader.packing.has_time_left(carton))
 }

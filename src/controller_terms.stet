@@ -120,6 +120,51 @@ spec fn keeps_riders(now: Grader, was: Grader, log: [Entry]) -> Bool {
   every id, _ in was.riders { now.riders.has(id) or is_logged(log, :landed(id)) }
 }
 
+// Whether a fruit has been seen to land in this carton.
+spec fn has_landing(grader: Grader, carton: Label) -> Bool {
+  any id, label in grader.packing.assigned { label == carton and not grader.riders.has(id) }
+}
+
+spec fn times_started_cartons(timers: Map<Label, FillTimer>, grader: Grader) -> Bool {
+  every carton: Label {
+    timers.has(carton)
+      == (grader.setup.fill_time is not none
+        and grader.packing.has_time_left(carton)
+        and has_landing(grader, carton))
+  }
+}
+
+spec fn is_out_of_time(grader: Grader, carton: Label) -> Bool {
+  grader.packing.cartons.has(carton) and not grader.packing.has_time_left(carton)
+}
+
+// Each timer is due when it was, or else is new, and due a whole fill time from now.
+spec fn Controller.keeps_timers(self, was: Controller) -> Bool {
+  (every carton, timer in @fill_timers {
+    if was.fill_timers.get(carton) is some(earlier) {
+      timer.due == earlier.due
+    } else {
+      @grader.setup.fill_time is some(time) and timer.due == @now + time
+    }
+  })
+    and (every carton, _ in was.fill_timers {
+      @fill_timers.has(carton) or is_out_of_time(@grader, carton)
+    })
+    and every carton: Label {
+      not is_out_of_time(was.grader, carton) or is_out_of_time(@grader, carton)
+    }
+}
+
+// With a fill time, the only timer that's logged is a carton's own, and only once it has run out.
+spec fn Controller.is_timely(self, choice: Choice) -> Bool {
+  match choice {
+    :carton_idle(_, _) => @grader.setup.fill_time is none
+    :carton_expired(carton) => is_out_of_time(@grader, carton)
+      or (@fill_timers.get(carton) is some(timer) and timer.due <= @now)
+    :weighed(_) | :landed(_) | :carton_ready(_) | :took_over(_, _) => true
+  }
+}
+
 // A choice only says something of the machine if this reading said it.
 pub spec fn is_founded(choice: Choice, reading: Reading?) -> Bool {
   match choice {

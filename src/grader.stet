@@ -119,6 +119,9 @@ pub fn Grader.apply(edit self, choice: Choice) {
   // A fruit stays on the belt until it's seen to land.
   claim every id, _ in old @riders { @riders.has(id) or choice == :landed(id) }
 
+  // One that has landed never rides again.
+  claim every id, _ in old @packing.assigned { (old @riders).has(id) or not @riders.has(id) }
+
   // A drop is only ever set by a weighing of that fruit.
   claim every id, rider in @riders {
     if rider.drop is some(drop) {
@@ -193,6 +196,23 @@ pub fn Grader.apply(edit self, choice: Choice) {
       } else {
         choice == :carton_ready(label)
       }
+  }
+
+  // Only a timer's choice cuts a carton short, whatever other fruit needs its lane.
+  claim every label, carton in @packing.cartons {
+    if (old @packing).has_time_left(label) and not @packing.has_time_left(label) {
+      carton.fruit.size == carton.class?.count
+        or choice == :carton_expired(label)
+        or (choice is :carton_idle(idle, _) and idle == label)
+    }
+  }
+
+  // Once a started carton's time is up, it gets no more time and no more fruit.
+  claim every label, was in old @packing.cartons {
+    if not (old @packing).has_time_left(label)
+        or (choice == :carton_expired(label) and not was.fruit.is_empty()) {
+      not @packing.has_time_left(label) and @packing.cartons.get(label)?.fruit == was.fruit
+    }
   }
 
   match choice {

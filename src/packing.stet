@@ -97,6 +97,9 @@ pub fn Packing.is_closed(self, label: Label) -> Bool {
 
 // Whether the carton is still in its lane, and its time isn't up.
 pub fn Packing.has_time_left(self, label: Label) -> Bool {
+  // Other claims rest on this function too.
+  claim result == (@open.has(label) and @cartons.get(label)?.is_expired == false)
+
   @open.has(label) and not @cartons[label].is_expired
 }
 
