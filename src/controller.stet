@@ -259,7 +259,6 @@ fn Controller.catch_up(edit self) {
   claim @is_caught_up() and keeps_riders(@grader, old @grader, @replica.log)
 
   while @grader.applied < @replica.committed {
-    invariant keeps_riders(@grader, old @grader, @replica.log)
     invariant @keeps_timers(old self)
 
     @replay_next()
