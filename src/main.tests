@@ -636,3 +636,10 @@ test "a fruit can wait out the longest fill time for the only lane" with scenari
     "size 2: 1 fruit, 260 g, 0 full, 1 short\nsize 3: 1 fruit, 210 g, 0 full, 1 short\n",
   )
 }
+
+// Each leader is cut off as soon as it's elected, so nothing is committed until the faults stop.
+test "two nodes ship everything after a run of partitions" with scenarios {
+  faults = each("--partitions 20 --loss 30", "--crashes 0 --partitions 600 --loss 0")
+  expected = "size 1: 300 fruit, 63000 g, 300 full, 0 short\n"
+  expect_totals("1 200 249\n", List.filled(300, 210), 0, "--nodes 2 --lanes 255 {faults}", expected)
+}

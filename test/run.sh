@@ -55,6 +55,12 @@ check_shift 2000 --nodes 5 --crashes 40 --partitions 20 --blackouts 5 --loss 25 
 check_shift 300 --lanes 255 --fill-time 540
 check_shift 300 --lanes 1 --fill-time 540
 
+# No takeover is completed until the last partition has ended.
+check_shift 300 --nodes 2 --lanes 255 --crashes 0 --partitions 600 --loss 0
+check_shift 300 --nodes 2 --lanes 255 --partitions 20 --loss 30
+check_shift 300 --nodes 4 --lanes 255 --partitions 2000 --loss 0
+check_shift 300 --nodes 2 --partitions 20000
+
 # The fruit is shipped, but the nodes are never all up to date at once.
 check_shift 1 --nodes 255 --loss 65 --seed 11
 
