@@ -90,6 +90,11 @@ pub fn Replica.propose(edit self, choice: Choice) {
 // What this node has to tell a peer now. The caller asks again and again, which makes up for
 // losses.
 pub fn Replica.message_for(self, peer: NodeId) -> Message? {
+  // However far behind the peer is, storing one message from its leader brings it up to date.
+  claim if @is_leader() and peer != @id {
+    result?.body is some(:append(append)) and append.after.size + append.entries.size == @log.size
+  }
+
   if peer == @id { return none }
   body: Body = match @role {
     :follower => return none

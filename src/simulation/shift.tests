@@ -223,6 +223,41 @@ test "whatever fails, no rule is broken and every fruit is shipped" (
   expect_all_shipped(shift)
 }
 
+// There's little fruit, so that the faults come back to back, and each hits a leader that has just
+// been elected. A node is out for 6 seconds at most, and an election may take a few tries.
+test "soon after any run of faults a node takes over, and every fruit is shipped" (
+  seed: u64,
+  size: Few,
+  lanes: Few,
+  crashes: Few,
+  partitions: Few,
+  blackouts: Few,
+) {
+  var shift = Shift(Plan {
+    fruit: 10,
+    lanes: 255 - 42 * lanes,
+    nodes: 2 + size,
+    crashes: u16(2 * crashes),
+    partitions: u16(1 + 8 * partitions),
+    blackouts: u16(blackouts),
+    loss: 0,
+    seed,
+  })
+
+  while not shift.faults_to_come.is_empty() {
+    expect not shift.is_over()
+    shift.step()
+  }
+
+  deadline = shift.now + 10s
+  while shift.now < deadline { shift.step() }
+  leader = shift.nodes[shift.leader() else panic("no leader")].replica()
+  expect leader.log[..leader.committed].last()?.term == leader.term
+
+  shift.finish()
+  expect_all_shipped(shift)
+}
+
 // This watches the real cartons. The loss is heavy, so that fruit goes around for longer than the
 // idle timer runs, and landings are slow to be committed.
 test "whatever fails, a short carton only leaves 15 seconds or more after its last landing" (
