@@ -25,6 +25,8 @@ They hold for any sizes and any crop, whatever fails.
 11. The totals count each fruit of the crop exactly once.
 12. With `--fill-time`, no carton is closed short before its time is up.
 13. More fruit of its size never extends a carton's time.
+14. Once the faults stop, and with no packet loss, a node takes over and the shift is finished,
+    however many faults came before.
 
 ## Other rules
 - Without `--sizes`, the sizes are the counts of a 4 kg carton. They start at 300 g (size 12), 260 g

@@ -12,7 +12,7 @@ pub data Entry { term: Term, choice: Choice }
 // Identifies the start of a log, by its size and the term of its last entry.
 pub data Mark { size: Size, term: Term }
 
-// Some of the leader's entries, where they go, and how much of its log is committed.
+// The leader's latest entries, where they go, and how much of its log is committed.
 pub data Append { after: Mark, entries: List<Entry>, committed: Size }
 
 pub type Body =
@@ -28,8 +28,6 @@ pub data Message { from: NodeId, to: NodeId, term: Term, body: Body }
 pub data Progress { stored: Size, next: Size }
 
 pub type Role = follower | candidate(votes: List<Bool>) | leader(progress: List<Progress>)
-
-const max_entries_per_message = 64
 
 // Everything but the role is on the node's disk before any message that depends on it is sent.
 pub type Replica {
@@ -105,9 +103,9 @@ pub fn Replica.message_for(self, peer: NodeId) -> Message? {
   Message { from: @id, to: peer, term: @term, body }
 }
 
+// A limit on the entries would hold up a takeover, which is only stored after all that's before it.
 fn Replica.entries_from(self, start: Size) -> Append {
-  end = min(start + max_entries_per_message, @log.size)
-  Append { after: mark_at(@log, start), entries: @log[start..end], committed: @committed }
+  Append { after: mark_at(@log, start), entries: @log[start..], committed: @committed }
 }
 
 // Returns the reply, if there is one. Only a leader, or a candidate that gets the vote, has one.

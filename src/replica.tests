@@ -46,7 +46,7 @@ test "a leader steps down when it hears of a later term" {
   expect nodes.map(node => node.is_leader()) == [false, false, true]
 }
 
-// Twice is enough for a short log: the first message may be refused.
+// Twice is enough: the first message may be refused.
 fn replicate(edit nodes: List<Replica>, leader: NodeId, followers: [NodeId]) {
   for follower in followers {
     for _ in 0..2 { talk(edit nodes, leader, follower) }
@@ -112,10 +112,10 @@ test "an earlier leader's choice is only committed along with a new one" {
   expect nodes[0].committed == 2
 }
 
-test "a node that's far behind catches up, a message at a time" {
+test "a node that's far behind catches up with one message" {
   var nodes = cluster(3)
   elect(edit nodes, 0, [1])
   for id in 0..200 { nodes[0].propose(:landed(id)) }
-  for _ in 0..4 { talk(edit nodes, 0, 1) }
+  talk(edit nodes, 0, 1)
   expect nodes[1].log == nodes[0].log and nodes[0].committed == 200
 }
