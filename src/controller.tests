@@ -72,6 +72,19 @@ test "a successor that's too late for a gate fires it on the next lap" {
   expect nodes[1].sense(:belt_at(155)) == [fire(156, 4)]
 }
 
+test "a lane's news is logged once, however often it's heard before it's committed" {
+  var nodes = cluster_with_fruit()
+  talk(edit nodes, 0, 1)
+  next = Label { lane: 2, number: 1 }
+  for _ in 0..3 {
+    for reading in [Reading.lane(carton, [1]), :lane(next, [])] { _ = nodes[0].sense(reading) }
+  }
+
+  replica = nodes[0].replica
+  expect replica.log[replica.committed..].map(entry => entry.choice)
+    == [:landed(1), :carton_ready(next)]
+}
+
 test "a restarted node rebuilds its state from its own disk" {
   var nodes = cluster_with_fruit()
   talk(edit nodes, 0, 1)
