@@ -258,6 +258,33 @@ test "soon after any run of faults a node takes over, and every fruit is shipped
   expect_all_shipped(shift)
 }
 
+// So a log grows with the work that there is to do, and not with how often it's heard of.
+test "whatever fails, a log has each new carton and each landing once" (
+  seed: u64,
+  size: Few,
+  lanes: Few,
+  crashes: Few,
+  partitions: Few,
+  blackouts: Few,
+  loss: Few,
+) {
+  shift = run(Plan {
+    fruit: 30,
+    lanes: 3 + lanes,
+    nodes: 1 + size,
+    crashes: u16(crashes),
+    partitions: u16(partitions),
+    blackouts: u16(blackouts / 2),
+    loss: 5 * loss,
+    seed,
+  })
+
+  expect_all_shipped(shift)
+  choices = shift.nodes[0].replica().log.map(entry => entry.choice)
+  news = choices.filter(choice => choice is :carton_ready(_) | :landed(_))
+  expect news.size == Set.of(news).size
+}
+
 // This watches the real cartons. The loss is heavy, so that fruit goes around for longer than the
 // idle timer runs, and landings are slow to be committed.
 test "whatever fails, a short carton only leaves 15 seconds or more after its last landing" (
