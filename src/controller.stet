@@ -182,13 +182,24 @@ fn Controller.log_lane_news(edit self, carton: Label, landed: [FruitId]) {
   claim if (old self).is_caught_up() { @is_caught_up() }
   claim has_only_proposed(@replica, state_of(old @replica), Reading.lane(carton, landed))
 
-  if not @grader.packing.cartons.has(carton) { @choose(:carton_ready(carton)) }
+  if not @grader.packing.cartons.has(carton) { @choose_once(:carton_ready(carton)) }
   for at, id in landed {
     invariant has_lane_news(@replica.log, old @grader, carton, landed[..at])
     invariant keeps_riders(@grader, old @grader, @replica.log)
     invariant has_only_proposed(@replica, state_of(old @replica), Reading.lane(carton, landed))
 
-    if @grader.riders.has(id) { @choose(:landed(id)) }
+    if @grader.riders.has(id) { @choose_once(:landed(id)) }
+  }
+}
+
+// A choice that's still waiting to be committed is sent again, and isn't logged again.
+fn Controller.choose_once(edit self, choice: Choice) {
+  proved require @is_timely(choice)
+
+  if @replica.log[@replica.committed..].any(entry => entry.choice == choice) {
+    @send_at = @now
+  } else {
+    @choose(choice)
   }
 }
 
