@@ -643,3 +643,37 @@ test "two nodes ship everything after a run of partitions" with scenarios {
   expected = "size 1: 300 fruit, 63000 g, 300 full, 0 short\n"
   expect_totals("1 200 249\n", List.filled(300, 210), 0, "--nodes 2 --lanes 255 {faults}", expected)
 }
+
+test "a lone carriage return ends a line in both files, even a comment's" with scenarios {
+  no_others = "rejected: 0 fruit, 0 g\nleft over: 0 fruit, 0 g\n"
+  with_tool(() => {
+    write_file("crop.txt", "# crop\r210\r260\r")
+    usual_sizes = """
+      size 12: 0 fruit, 0 g, 0 full, 0 short
+      size 14: 1 fruit, 260 g, 0 full, 1 short
+      size 16: 0 fruit, 0 g, 0 full, 0 short
+      size 18: 1 fruit, 210 g, 0 full, 1 short
+      size 20: 0 fruit, 0 g, 0 full, 0 short
+      size 24: 0 fruit, 0 g, 0 full, 0 short
+
+      """
+    expect run_command("--crop crop.txt --totals")
+      == CommandResult { stdout: usual_sizes + no_others }
+
+    write_file("sizes.txt", "3 200 249\n# big\r2 250 299\r")
+    write_file("crop.txt", "210\r260")
+    own_sizes = "size 2: 1 fruit, 260 g, 0 full, 1 short\nsize 3: 1 fruit, 210 g, 0 full, 1 short\n"
+    expect run_command("--sizes sizes.txt --crop crop.txt --totals")
+      == CommandResult { stdout: own_sizes + no_others }
+  })
+}
+
+test "a message's line number counts each kind of line end" with scenarios {
+  with_tool(() => {
+    write_file("crop.txt", "# crop\r210\r\n\r2x0\n")
+    expect run_command("--crop crop.txt") == CommandResult {
+      exit_code: 2,
+      stderr: "grader: \"crop.txt\": line 4: expected a weight from 1 to 65535\n",
+    }
+  })
+}
