@@ -85,3 +85,49 @@ test "any crop is read back as it was written" (crop: List<Grams>, is_from_windo
   line_end = if is_from_windows { "\r\n" } else { "\n" }
   expect parse_crop(crop.map(grams => "{grams}").join(line_end)) == crop
 }
+
+table LineEnd | text: Str {
+  unix        | "\n"
+  windows     | "\r\n"
+  old_mac     | "\r"
+}
+
+type Line = entry | padded_entry | comment | blank | empty
+
+// Writes a file in which the nth line's entry, if it has one, is `entry(n)`.
+fn file_of(lines: [(Line, LineEnd)], entry: fn(Int) -> Text) -> Text {
+  var text = ""
+  for at, (line, end) in lines {
+    text.add(match line {
+      :entry => entry(at + 1)
+      :padded_entry => " {entry(at + 1)}\t"
+      :comment => "# {entry(at + 1)}"
+      :blank => " "
+      :empty => ""
+    })
+
+    // After a carriage return, a line feed would finish that line end and not be another.
+    text.add(if text.ends_with("\r") and end is :unix { "\r\n" } else { end.text })
+  }
+
+  text
+}
+
+test "whatever its line ends, each entry in a file is used and each line is counted" (
+  drawn: List<(Line, LineEnd)>,
+) {
+  lines = drawn.first_items(254)  // Each size needs a count of its own.
+  last = lines.size + 1
+  numbers = List
+      .filled_by(lines.size, at => at + 1)
+      .filter(n => lines[n - 1].0 is :entry | :padded_entry)
+    + [last]
+
+  crop = file_of(lines, n => "{n}")
+  expect parse_crop("{crop}{last}").map(grams => Int(grams)) == numbers
+  expect parse_crop("{crop}wrong") fails Mistake { line: some(line), .. } and line == last
+
+  sizes = file_of(lines, n => "{n} {n} {n}")
+  expect parse_sizes("{sizes}{last} {last} {last}").classes.map(it => Int(it.count)) == numbers
+  expect parse_sizes("{sizes}wrong") fails Mistake { line: some(line), .. } and line == last
+}
