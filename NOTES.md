@@ -27,6 +27,7 @@ They hold for any sizes and any crop, whatever fails.
 13. More fruit of its size never extends a carton's time.
 14. Once the faults stop, and with no packet loss, a node takes over and the shift is finished,
     however many faults came before.
+15. Whatever its line ends, each weight and size in a file is used, or the file is refused.
 
 ## Other rules
 - Without `--sizes`, the sizes are the counts of a 4 kg carton. They start at 300 g (size 12), 260 g

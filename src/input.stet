@@ -10,8 +10,7 @@ pub Mistake is Shown {
   }
 }
 
-const separators = ascii_set(" \t")
-const padding = ascii_set(" \t\r")
+const blanks = ascii_set(" \t")
 const byte_order_mark = "\u{feff}"
 
 pub fn parse_sizes(contents: [u8]) -> Sizes {
@@ -41,7 +40,7 @@ pub fn parse_crop(contents: [u8]) -> List<Grams> {
 }
 
 fn parse_class(entry: [u8]) -> SizeClass? {
-  words = entry.split_in(separators).filter(word => not word.is_empty())
+  words = entry.split_in(blanks).filter(word => not word.is_empty())
   [count, lightest, heaviest] = words else return none
   SizeClass {
     count: try Count.of(try count.parse_digits(10)),
@@ -54,10 +53,12 @@ fn parse_grams(word: [u8]) -> Grams? { Grams.of(try word.parse_digits(10)) }
 
 // Passes on each line that isn't blank or a comment, with its number in the file.
 fn for_each_entry(contents: [u8], handle: fn(Size, [u8]) fails Mistake) {
+  unmarked = contents.strip_prefix(byte_order_mark) else contents
+  with_line_feeds = unmarked.replace("\r\n", "\n").replace("\r", "\n")
   var line: Size = 0
-  for text in (contents.strip_prefix(byte_order_mark) else contents).split('\n') {
+  for text in with_line_feeds.split('\n') {
     line += 1
-    entry = text.trim_chars(padding)
+    entry = text.trim_chars(blanks)
     if not entry.is_empty() and not entry.starts_with("#") { handle(line, entry) }
   }
 }
