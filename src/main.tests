@@ -677,3 +677,49 @@ test "a message's line number counts each kind of line end" with scenarios {
     }
   })
 }
+
+// The options come from --help, so that this covers any that's added.
+test "an option that takes a value can't be given twice, even with the same value" with scenarios {
+  with_tool(() => {
+    options = run_command("--help").stdout.lines().filter_map(line => {
+      if line.words().list() is [name, "N" | "FILE", ..] { Text(name) } else { none }
+    })
+
+    expect options.size == 11
+    for option in options {
+      for again in ["{option} 1", "{option}=2"] {
+        expect run_command("{option} 1 --totals {again}") == CommandResult {
+          exit_code: 2,
+          stderr: "grader: {option} was given twice (see --help)\n",
+        }
+      }
+    }
+  })
+}
+
+test "a second crop doesn't replace the first, whether or not that exists" with scenarios {
+  with_tool(() => {
+    if each(false, true) { write_file("a.txt", "210\n") }
+    write_file("b.txt", "260\n")
+    expect run_command("--crop a.txt --crop b.txt --totals")
+      == CommandResult { exit_code: 2, stderr: "grader: --crop was given twice (see --help)\n" }
+  })
+}
+
+test "--totals may be given twice" with scenarios {
+  with_tool(() => {
+    once = run_command("--fruit 3 --totals")
+    expect once.exit_code == 0 and run_command("--totals --fruit 3 --totals") == once
+  })
+}
+
+// test/own_crop.sh does this with a real pipe.
+test "the sizes and the crop can't have the same name" with scenarios {
+  with_tool(() => {
+    write_file("both.txt", "3 200 249\n")
+    expect run_command("--sizes both.txt --crop=both.txt") == CommandResult {
+      exit_code: 2,
+      stderr: "grader: --sizes and --crop can't name the same file (see --help)\n",
+    }
+  })
+}

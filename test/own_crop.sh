@@ -37,3 +37,9 @@ check_totals --lanes 1
 
 # A crop may come from a pipe.
 cat crop | "$PROGRAM" --sizes sizes --crop /dev/stdin --totals --lanes 1 | diff out -
+
+# But one pipe can't hold both files, since reading the sizes would leave no crop.
+code=0
+cat sizes | "$PROGRAM" --sizes /dev/stdin --crop /dev/stdin > out 2> err || code=$?
+echo "grader: --sizes and --crop can't name the same file (see --help)" | diff - err
+[ "$code" = 2 ] && [ ! -s out ] || { echo "one pipe for both files gave exit code $code"; exit 1; }
