@@ -15,14 +15,16 @@ data Options {
   sizes: cli.File?,  // your own sizes, one to a line: count, lightest and heaviest grams
   crop: cli.File?,   // your own crop, in place of --fruit: a weight in grams on each line
   totals: Bool,      // print each size's totals in place of the report
-} where crop is none or plan.fruit is none, "--crop and --fruit can't be used together"
+}
+  where crop is none or plan.fruit is none, "--crop and --fruit can't be used together",
+    crop is none or crop?.text() != sizes?.text(), "--sizes and --crop can't name the same file"
 
 Options is cli.Cli { sizes as "--sizes FILE", crop as "--crop FILE" }
 
 type BadFile { message: LogLine }
 
 fn main() -> u8 {
-  options = cli.read<Options>("grader") catch e { return cli.report(e) }
+  options = cli.read<Options>("grader", reject_repeats: true) catch e { return cli.report(e) }
   (sizes, crop) = (
     load(options.sizes?.path(), input.parse_sizes) else standard,
     load(options.crop?.path(), input.parse_crop),
