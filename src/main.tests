@@ -723,3 +723,17 @@ test "the sizes and the crop can't have the same name" with scenarios {
     }
   })
 }
+
+// Each blackout has all nine nodes replay the log, with 200 cartons being timed.
+test "200 sizes are filled side by side, through blackouts" with scenarios {
+  set_time_limit(120s)
+  var sizes = "", expected = ""
+  for count in 56..=255 {
+    grams = count + 45
+    sizes.add("{count} {grams} {grams}\n")
+    expected.add("size {count}: 8 fruit, {8 * grams} g, 0 full, 1 short\n")
+  }
+
+  options = "--lanes 255 --nodes 9 --crashes 0 --blackouts 20 --fill-time 540"
+  expect_totals(sizes, List.filled_by(1600, at => 101 + at % 200), 0, options, expected)
+}
