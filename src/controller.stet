@@ -291,6 +291,7 @@ fn Controller.replay_next(edit self) {
     }
   }
 
+  at_stake = @grader.carton_at_stake(choice)
   @grader.apply(choice)
   prove every carton: Label {
     has_landing(@grader, carton)
@@ -298,6 +299,8 @@ fn Controller.replay_next(edit self) {
         or (choice is :landed(id) and (old @grader).riders.get(id)?.carton == carton))
   }
 
-  @idle_at.retain((carton, _) => @grader.packing.open.has(carton))
-  @fill_timers.retain((carton, _) => @grader.packing.has_time_left(carton))
+  if at_stake is some(carton) and not @grader.packing.has_time_left(carton) {
+    @idle_at.swap_remove(carton)
+    @fill_timers.swap_remove(carton)
+  }
 }

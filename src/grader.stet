@@ -227,6 +227,15 @@ pub fn Grader.apply(edit self, choice: Choice) {
   @applied += 1
 }
 
+// The only carton that this choice could close, or whose time it could end.
+pub fn Grader.carton_at_stake(self, choice: Choice) -> Label? {
+  match choice {
+    :landed(id) => @riders.get(id)?.carton
+    :carton_idle(label, _) | :carton_expired(label) => label
+    :weighed(_) | :carton_ready(_) | :took_over(_, _) => none
+  }
+}
+
 // Whether this carton has been started, and has no more fruit on the way to it.
 pub fn Grader.is_waiting(self, label: Label) -> Bool {
   carton = @packing.cartons.get(label) else return false
