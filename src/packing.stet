@@ -36,14 +36,17 @@ pub fn Carton.is_full(self) -> Bool { @class is some(class) and @fruit.size == c
 
 pub fn Carton.takes_more(self) -> Bool { not @is_full() and not @is_expired }
 
-fn Carton.wants(self, class: SizeClass) -> Bool { @class == class and @takes_more() }
-
 pub type Packing {
   pub readonly cartons: Map<Label, Carton> = Map(),
   pub readonly assigned: Map<FruitId, Label> = Map(),
   // The cartons that are still in their lanes, in the order that they arrived.
   pub readonly open: List<Label> = [],
+  // Those of them that are empty, in the same order.
+  empty: List<Label> = [],
+  // The latest carton that was started for each size, while it's open.
+  started: Map<SizeClass, Label> = Map(),
 }
+  claim is_indexed(@cartons, @open, @empty, @started)
   claim every label in @open { @cartons.has(label) }
   claim every label, carton in @cartons {
     every fruit in carton.fruit { @assigned.get(fruit.id) == label }
@@ -52,6 +55,29 @@ pub type Packing {
   claim every id, label in @assigned {
     @cartons.get(label) is some(carton) and any fruit in carton.fruit { fruit.id == id }
   }
+
+// `empty` and `started` have each open carton that can take a fruit, and no carton that's closed.
+spec fn is_indexed(
+  cartons: Map<Label, Carton>,
+  open: [Label],
+  empty: [Label],
+  started: Map<SizeClass, Label>,
+) -> Bool {
+  opaque
+  (every label in empty {
+    open.has(label) and cartons.get(label) is some(it) and it.class is none
+  })
+    and (every class, label in started { open.has(label) and cartons.get(label)?.class == class })
+    and every label in open {
+      if cartons.get(label) is some(carton) {
+        if carton.class is some(class) {
+          not carton.takes_more() or started.get(class) == label
+        } else {
+          empty.has(label)
+        }
+      }
+    }
+}
 
 // Whether an open carton is empty, or is of this size and has both room and time left.
 pub spec fn Packing.has_room_for(self, class: SizeClass) -> Bool {
@@ -79,6 +105,7 @@ pub fn Packing.add_carton(edit self, label: Label) {
   if @cartons.has(label) { return }
   @cartons[label] = Carton {}
   @open.push(label)
+  @empty.push(label)
 }
 
 pub fn Packing.expire(edit self, label: Label) {
@@ -86,7 +113,14 @@ pub fn Packing.expire(edit self, label: Label) {
   if not carton.fruit.is_empty() { carton.is_expired = true }
 }
 
-pub fn Packing.close(edit self, label: Label) { @open.retain(other => other != label) }
+pub fn Packing.close(edit self, label: Label) {
+  @open.retain(other => other != label)
+  if @cartons.get(label)?.class is some(class) {
+    if @started.get(class) == label { @started.swap_remove(class) }
+  } else {
+    @empty.retain(other => other != label)
+  }
+}
 
 pub fn Packing.is_closed(self, label: Label) -> Bool {
   // Other claims rest on this function, so a slip in it mustn't change what they say.
@@ -105,8 +139,8 @@ pub fn Packing.has_time_left(self, label: Label) -> Bool {
 
 // A carton that has been started comes first, and then the empty one that has waited longest.
 fn Packing.carton_for(self, class: SizeClass) -> Label? {
-  @open.first_where(label => @cartons[label].wants(class))
-    else @open.first_where(label => @cartons[label].fruit.is_empty())
+  if @started.get(class) is some(label) and @cartons[label].takes_more() { return label }
+  @empty.first()
 }
 
 // Gives a new fruit a place, or returns none if no open carton can take it.
@@ -122,9 +156,17 @@ pub fn Packing.assign(edit self, fruit: Fruit, class: SizeClass) -> Label? {
   }
 
   claim if result is some(label) {
-    @open.has(label)
+    (old self).has_time_left(label)
+      and @has_time_left(label)
       and @cartons[label].class == class
       and @cartons[label].fruit == (old @cartons)[label].fruit + [fruit]
+  }
+
+  // It only starts a carton if no started one can take it.
+  claim if result is some(label) and (old @cartons)[label].fruit.is_empty() {
+    every other in old @open {
+      (old @cartons)[other].class != class or not (old @cartons)[other].takes_more()
+    }
   }
 
   claim every other: Label {
@@ -133,6 +175,11 @@ pub fn Packing.assign(edit self, fruit: Fruit, class: SizeClass) -> Label? {
 
   label = try @carton_for(class)
   edit carton = @cartons[label]
+  if carton.class is none {
+    @empty.retain(other => other != label)
+    @started[class] = label
+  }
+
   carton.class = class
   carton.fruit.push(fruit)
   @assigned[fruit.id] = label

@@ -1,4 +1,4 @@
-import ./sizes { standard }
+import ./sizes { Count, standard }
 
 const first = Label { lane: 1, number: 1 }
 const second = Label { lane: 2, number: 1 }
@@ -57,4 +57,33 @@ test "a carton whose time is up is passed over for an empty one" {
   expect packing.offer(Fruit { id: 2, grams: 300 }) == second
   packing.expire(second)
   expect packing.offer(Fruit { id: 3, grams: 300 }) is none
+}
+
+type Few = Int where 1 <= it <= 4
+type Step = add(lane: Few) | offer(count: Few) | expire(lane: Few) | close(lane: Few)
+
+fn label_in(lane: Few) -> Label { Label { lane: Lane(lane), number: 1 } }
+
+// The model looks at each open carton, in the order that they arrived.
+test "a fruit joins a started carton, or else the empty one that has waited longest" (
+  steps: List<Step>,
+) {
+  var packing = Packing()
+  for id, step in steps {
+    match step {
+      :add(lane) => packing.add_carton(label_in(lane))
+      :expire(lane) => packing.expire(label_in(lane))
+      :close(lane) => packing.close(label_in(lane))
+      :offer(count) => {
+        grams = Grams(count)
+        class = SizeClass { count: Count(count), lightest: grams, heaviest: grams }
+        expected = packing.open.first_where(label => {
+          carton = packing.cartons[label]
+          carton.class == class and carton.fruit.size < count and not carton.is_expired
+        }) else packing.open.first_where(label => packing.cartons[label].fruit.is_empty())
+
+        expect packing.assign(Fruit { id, grams }, class) == expected
+      }
+    }
+  }
 }
