@@ -1,10 +1,9 @@
 # Notes
 
 ## Open questions about the spec
-- **What of a fruit that's already on its way when its carton's time is up?** The ticket says that
-  the carton is then closed and shipped, but rules 1 and 3 forbid moving the fruit or leaving it
-  with no carton. So the carton is given no more fruit from that moment, and leaves once those on
-  their way have landed. With no fault, that's within 4 seconds in lane 10, and 78 in lane 255.
+- **Does rule 15 mean more than the three usual line ends?** Nothing else ends a line, such as a
+  form feed or Unicode's line separator. Outside a comment they get the file refused, but inside one
+  they're part of the comment, since that may be in any encoding.
 
 ## Rules that must always hold
 They hold for any sizes and any crop, whatever fails.
@@ -54,6 +53,12 @@ They hold for any sizes and any crop, whatever fails.
 - With `--fill-time`, each node counts a carton's time from when it replays the first landing in it,
   and the leader's count decides. A successor carries on with its own count, which starts afresh
   only if it restarts. Fruit joins the carton until the leader logs that its time is up.
+- Nothing bounds how long after its time is up a carton leaves, even with no fault and no loss. Fruit
+  that's on its way needs up to 4 seconds to reach lane 10, and 78 to reach lane 255. A held-up
+  packet can also make one miss its gate, and each miss costs a lap, which is 7 seconds on 10 lanes.
+  There, with fill times of 1 to 10, half of the short cartons left within about 2 seconds and 99%
+  within 5. With `--fruit 1000 --seed 2163 --fill-time 5 --crashes 0 --loss 0`, carton 1-4 leaves 14
+  seconds late.
 - Waiting for a carton's time to be up isn't progress, so it counts toward abandoning the shift.
 - The belt never stops, even with no leader. It moves 10 cups a second, feeds about 7 fruit a
   second after a 2-second start, and takes 2 seconds to change a carton.
@@ -74,9 +79,16 @@ They hold for any sizes and any crop, whatever fails.
 - `--loss` applies to sensors and gates as well as to messages between nodes. Even at 0, one packet
   in 100 is repeated, and one in 100 is held up for as much as 2 seconds.
 - A shift is abandoned after 10 simulated minutes in which no fruit lands in a carton or the bin, no
-  carton leaves and no fault strikes, however long the belt is. With the usual 10 lanes, that's rare
-  at 65% loss, and usual at 75%. With 255 lanes it's rare at 30%, and happens to about one shift in
-  15 at 50%.
+  carton leaves and no fault strikes, however long the belt is. How often depends on the nodes as
+  well as the loss. This many of seeds 1 to 100 are abandoned:
+
+  | Lanes | Loss | 2 nodes | 3 nodes | 9 nodes |
+  |-|-|-|-|-|
+  | 10 | 65% | 2 | 0 | 19 |
+  | 10 | 75% | 100 | 94 | 100 |
+  | 255 | 30% | 0 | 0 | 0 |
+  | 255 | 50% | 6 | 6 | 8 |
+
 - Once its work is done, a shift runs on until every node is running and has replayed the whole log,
   or for 10 minutes if they never all have. The time in the summary includes that wait.
 - The simulator takes at most 255 nodes, 255 lanes, 65,535 of each fault and 2^32 - 1 fruit.
