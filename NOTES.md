@@ -53,12 +53,12 @@ They hold for any sizes and any crop, whatever fails.
 - With `--fill-time`, each node counts a carton's time from when it replays the first landing in it,
   and the leader's count decides. A successor carries on with its own count, which starts afresh
   only if it restarts. Fruit joins the carton until the leader logs that its time is up.
-- Nothing bounds how long after its time is up a carton leaves, even with no fault and no loss. Fruit
-  that's on its way needs up to 4 seconds to reach lane 10, and 78 to reach lane 255. A held-up
-  packet can also make one miss its gate, and each miss costs a lap, which is 7 seconds on 10 lanes.
-  There, with fill times of 1 to 10, half of the short cartons left within about 2 seconds and 99%
-  within 5. With `--fruit 1000 --seed 2163 --fill-time 5 --crashes 0 --loss 0`, carton 1-4 leaves 14
-  seconds late.
+- Nothing bounds how long after its time is up a carton leaves, even with no fault and no loss.
+  Fruit that's on its way needs up to 4 seconds to reach lane 10, and 78 to reach lane 255. A
+  held-up packet can also make one miss its gate, and each miss costs a lap, which is 7 seconds on
+  10 lanes. There, with fill times of 1 to 10, half of the short cartons left within about 2 seconds
+  and 99% within 5. With `--fruit 1000 --seed 2163 --fill-time 5 --crashes 0 --loss 0`, carton 1-4
+  leaves 14 seconds late.
 - Waiting for a carton's time to be up isn't progress, so it counts toward abandoning the shift.
 - The belt never stops, even with no leader. It moves 10 cups a second, feeds about 7 fruit a
   second after a 2-second start, and takes 2 seconds to change a carton.
