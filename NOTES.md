@@ -1,10 +1,5 @@
 # Notes
 
-## Open questions about the spec
-- **Does rule 15 mean more than the three usual line ends?** Nothing else ends a line, such as a
-  form feed or Unicode's line separator. Outside a comment they get the file refused, but inside one
-  they're part of the comment, since that may be in any encoding.
-
 ## Rules that must always hold
 They hold for any sizes and any crop, whatever fails.
 
@@ -33,6 +28,8 @@ They hold for any sizes and any crop, whatever fails.
   (14), 230 g (16), 205 g (18), 185 g (20) and 1 g (24), and leave no gap, so no fruit is rejected.
 - A number in a file is digits alone, with no sign. A comment may be indented, and may be in any
   encoding, but can't follow a number on its line. A UTF-8 byte-order mark is skipped.
+- Only the three usual line ends end a line. A form feed or Unicode's line separator is part of a
+  comment that it's in, and anywhere else gets the file refused.
 - If both files are wrong, the message is about the sizes.
 - A crop file changes only the weights. The seed gives it the timing and the faults that it would
   give a drawn crop of as many fruit.
