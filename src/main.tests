@@ -42,6 +42,88 @@ test "a shift that can't finish says so, and exits with 1" with scenarios {
   })
 }
 
+// By then one carton has been shipped, and another has been started.
+const abandoned_midway = "--fruit 10 --crashes 0 --loss 82 --seed 140"
+
+const abandoned_message = "grader: the shift was abandoned after 600s with no progress\n"
+
+test "an abandoned shift's report shows a carton that's still in its lane" with scenarios {
+  expected = """
+    57.36s: node 1 leads, with 3 fruit bound for cartons (3 past the gate)
+    81.68s: node 3 leads, with 3 fruit bound for cartons (3 past the gate)
+    83.48s: node 1 leads, with 4 fruit bound for cartons (4 past the gate)
+    124.02s: node 3 leads, with 4 fruit bound for cartons (4 past the gate)
+    134.08s: node 2 leads, with 4 fruit bound for cartons (4 past the gate)
+    138.21s: node 3 leads, with 4 fruit bound for cartons (4 past the gate)
+    151.72s: node 3 leads, with 4 fruit bound for cartons (4 past the gate)
+    257.34s: node 3 leads, with 4 fruit bound for cartons (4 past the gate)
+    262.24s: node 2 leads, with 4 fruit bound for cartons (4 past the gate)
+    283.05s: node 3 leads, with 4 fruit bound for cartons (4 past the gate)
+    331.39s: node 2 leads, with 5 fruit bound for cartons (5 past the gate)
+    344.98s: node 2 leads, with 6 fruit bound for cartons (6 past the gate)
+    350.52s: node 1 leads, with 6 fruit bound for cartons (6 past the gate)
+    360.04s: node 3 leads, with 6 fruit bound for cartons (6 past the gate)
+    368.31s: node 1 leads, with 7 fruit bound for cartons (6 past the gate)
+    380.38s: node 2 leads, with 7 fruit bound for cartons (7 past the gate)
+    448.80s: node 3 leads, with 9 fruit bound for cartons (9 past the gate)
+    471.27s: node 3 leads, with 9 fruit bound for cartons (9 past the gate)
+    475.81s: node 2 leads, with 9 fruit bound for cartons (9 past the gate)
+    479.37s: node 2 leads, with 9 fruit bound for cartons (9 past the gate)
+    520.39s: node 3 leads, with 8 fruit bound for cartons (8 past the gate)
+    537.14s: node 3 leads, with 8 fruit bound for cartons (8 past the gate)
+    543.20s: node 1 leads, with 8 fruit bound for cartons (8 past the gate)
+    640.01s: node 3 leads, with 8 fruit bound for cartons (8 past the gate)
+    643.06s: node 1 leads, with 8 fruit bound for cartons (8 past the gate)
+    646.21s: node 1 leads, with 8 fruit bound for cartons (8 past the gate)
+    651.80s: node 1 leads, with 8 fruit bound for cartons (8 past the gate)
+    654.08s: node 3 leads, with 8 fruit bound for cartons (8 past the gate)
+    667.68s: node 3 leads, with 8 fruit bound for cartons (8 past the gate)
+    668.97s: node 3 leads, with 8 fruit bound for cartons (8 past the gate)
+    679.07s: node 3 leads, with 8 fruit bound for cartons (8 past the gate)
+    684.56s: node 1 leads, with 8 fruit bound for cartons (7 past the gate)
+    690.57s: node 1 leads, with 8 fruit bound for cartons (8 past the gate)
+    698.62s: node 3 leads, with 8 fruit bound for cartons (7 past the gate)
+    749.03s: node 2 leads, with 8 fruit bound for cartons (8 past the gate)
+    765.55s: node 3 leads, with 8 fruit bound for cartons (8 past the gate)
+    775.16s: node 3 leads, with 8 fruit bound for cartons (8 past the gate)
+    779.62s: node 2 leads, with 8 fruit bound for cartons (8 past the gate)
+    907.91s: node 2 leads, with 8 fruit bound for cartons (8 past the gate)
+    941.56s: node 2 leads, with 8 fruit bound for cartons (8 past the gate)
+    980.54s: node 1 leads, with 8 fruit bound for cartons (8 past the gate)
+    996.39s: node 1 leads, with 8 fruit bound for cartons (8 past the gate)
+    1065.75s: node 3 leads, with 8 fruit bound for cartons (8 past the gate)
+    1187.82s: node 3 leads, with 8 fruit bound for cartons (8 past the gate)
+    1201.51s: node 1 leads, with 8 fruit bound for cartons (7 past the gate)
+    1243.97s: node 1 leads, with 8 fruit bound for cartons (8 past the gate)
+    1268.29s: node 3 leads, with 8 fruit bound for cartons (8 past the gate)
+    1273.36s: node 1 leads, with 8 fruit bound for cartons (8 past the gate)
+    1290.54s: node 1 leads, with 8 fruit bound for cartons (8 past the gate)
+    1299.59s: node 1 leads, with 8 fruit bound for cartons (8 past the gate)
+    1309.15s: node 2 leads, with 8 fruit bound for cartons (8 past the gate)
+    1310.08s: node 3 leads, with 8 fruit bound for cartons (8 past the gate)
+    1314.19s: node 3 leads, with 8 fruit bound for cartons (8 past the gate)
+    1315.09s: node 1 leads, with 8 fruit bound for cartons (8 past the gate)
+    1349.77s: node 3 leads, with 8 fruit bound for cartons (8 past the gate)
+    1402.94s: node 1 leads, with 8 fruit bound for cartons (8 past the gate)
+    1441.42s: node 3 leads, with 8 fruit bound for cartons (8 past the gate)
+    1484.17s: node 1 leads, with 8 fruit bound for cartons (8 past the gate)
+    1487.53s: node 2 leads, with 8 fruit bound for cartons (8 past the gate)
+    1553.43s: node 1 leads, with 8 fruit bound for cartons (8 past the gate)
+
+    carton 6-1: size 18, 1 fruit, 219 g
+      #10:219g
+    still in its lane: carton 1-1: size 24, 1 fruit, 164 g
+      #7:164g
+
+    Shipped 1 of 10 fruit in 1557.10s. Cartons: 0 full, 1 short. Extra laps: 1910.
+
+    """
+  with_tool(() => {
+    expect run_command(abandoned_midway)
+      == CommandResult { exit_code: 1, stdout: expected, stderr: abandoned_message }
+  })
+}
+
 test "an option that's out of range exits with 2" with scenarios {
   with_tool(() => {
     expect run_command("--nodes 0")
@@ -427,6 +509,34 @@ test "rejects are listed after the cartons, and counted in the summary" with sce
   })
 }
 
+test "a report has its own sizes, crop and rejects, through a crash and a fill time"
+    with scenarios {
+  expected = """
+    0.50s: node 1 leads, with 0 fruit bound for cartons (0 past the gate)
+    2.30s: node 1 crashes
+    2.82s: node 3 leads, with 2 fruit bound for cartons (0 past the gate)
+    6.05s: node 1 restarts
+
+    carton 5-1: size 3, 3 fruit, 660 g
+      #2:210g #5:220g #7:230g
+    carton 6-1: size 2, 2 fruit, 530 g
+      #1:260g #4:270g
+    carton 7-1: size 2, 1 fruit, 280 g
+      #6:280g
+    rejected: 2 fruit, 251 g
+      #3:120g #8:131g
+
+    Shipped 6 of 8 fruit in 73.05s. Cartons: 2 full, 1 short. Extra laps: 4. Rejected: 2.
+
+    """
+  with_tool(() => {
+    write_file("sizes.txt", "3 200 249\n2 250 299\n")
+    write_file("crop.txt", "260\n210\n120\n270\n220\n280\n230\n131\n")
+    expect run_command("--sizes sizes.txt --crop crop.txt --crashes 1 --fill-time 60")
+      == CommandResult { stdout: expected }
+  })
+}
+
 test "a wrong sizes file exits with 2, and names its first wrong line" with scenarios {
   with_tool(() => {
     write_file("sizes.txt", "48 213 269\n# the small ones\n70 135 176\n60 177 213\n84 x 134\n")
@@ -455,6 +565,17 @@ test "a wrong crop file exits with 2, and so does --fruit beside a good one" wit
     expect run_command("--crop crop.txt --fruit {each(0, 2, 300)}") == CommandResult {
       exit_code: 2,
       stderr: "grader: --crop and --fruit can't be used together (see --help)\n",
+    }
+  })
+}
+
+test "if both files are wrong, the message is about the sizes" with scenarios {
+  with_tool(() => {
+    write_file("sizes.txt", "3 200 249\n2 299 250\n")
+    write_file("crop.txt", "heavy\n")
+    expect run_command("--crop crop.txt --sizes sizes.txt") == CommandResult {
+      exit_code: 2,
+      stderr: "grader: \"sizes.txt\": line 2: the lightest weight exceeds the heaviest\n",
     }
   })
 }
@@ -556,6 +677,39 @@ test "an abandoned shift's totals have the crop left over, and it exits with 1" 
       stdout: "size 48: 0 fruit, 0 g, 0 full, 0 short\nrejected: 0 fruit, 0 g\nleft over: 3 fruit, 590 g\n",
       stderr: "grader: the shift was abandoned after 600s with no progress\n",
     }
+  })
+}
+
+test "a carton that's still in its lane is left over, and isn't counted by size" with scenarios {
+  expected = """
+    size 12: 0 fruit, 0 g, 0 full, 0 short
+    size 14: 0 fruit, 0 g, 0 full, 0 short
+    size 16: 0 fruit, 0 g, 0 full, 0 short
+    size 18: 1 fruit, 219 g, 0 full, 1 short
+    size 20: 0 fruit, 0 g, 0 full, 0 short
+    size 24: 0 fruit, 0 g, 0 full, 0 short
+    rejected: 0 fruit, 0 g
+    left over: 9 fruit, 1927 g
+
+    """
+  with_tool(() => {
+    expect run_command("{abandoned_midway} --totals")
+      == CommandResult { exit_code: 1, stdout: expected, stderr: abandoned_message }
+  })
+}
+
+test "an empty crop has totals of nothing" with scenarios {
+  expected = """
+    size 3: 0 fruit, 0 g, 0 full, 0 short
+    rejected: 0 fruit, 0 g
+    left over: 0 fruit, 0 g
+
+    """
+  with_tool(() => {
+    write_file("sizes.txt", "3 200 249\n")
+    write_file("crop.txt", "# nothing picked\n\n")
+    expect run_command("--sizes sizes.txt --crop crop.txt --totals")
+      == CommandResult { stdout: expected }
   })
 }
 
@@ -668,6 +822,21 @@ test "a lone carriage return ends a line in both files, even a comment's" with s
   })
 }
 
+test "a byte-order mark is skipped, and a form feed in a comment is part of it" with scenarios {
+  expected = """
+    size 3: 1 fruit, 210 g, 0 full, 1 short
+    rejected: 0 fruit, 0 g
+    left over: 0 fruit, 0 g
+
+    """
+  with_tool(() => {
+    write_file("sizes.txt", "\u{feff}3 200 249\n")
+    write_file("crop.txt", "\u{feff}# page\u{c}220\n  # 230\n210\n")
+    expect run_command("--totals --sizes sizes.txt --crop crop.txt --totals")
+      == CommandResult { stdout: expected }
+  })
+}
+
 test "a message's line number counts each kind of line end" with scenarios {
   with_tool(() => {
     write_file("crop.txt", "# crop\r210\r\n\r2x0\n")
@@ -715,9 +884,10 @@ test "--totals may be given twice" with scenarios {
 
 // test/own_crop.sh does this with a real pipe.
 test "the sizes and the crop can't have the same name" with scenarios {
+  crop = each("--crop both.txt", "--crop=both.txt")
   with_tool(() => {
     write_file("both.txt", "3 200 249\n")
-    expect run_command("--sizes both.txt --crop=both.txt") == CommandResult {
+    expect run_command("--sizes both.txt {crop}") == CommandResult {
       exit_code: 2,
       stderr: "grader: --sizes and --crop can't name the same file (see --help)\n",
     }
