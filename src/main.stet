@@ -6,12 +6,13 @@ import io
 import system
 import ./input { Mistake }
 import ./report
+import ./simulation/plan { Plan }
 import ./simulation/shift
 import ./sizes { standard }
 
 // Simulates a shift of an avocado grader, and prints every carton's contents.
 data Options {
-  plan: shift.Plan,
+  plan: Plan,
   sizes: cli.File?,  // your own sizes, one to a line: count, lightest and heaviest grams
   crop: cli.File?,   // your own crop, in place of --fruit: a weight in grams on each line
   totals: Bool,      // print each size's totals in place of the report

@@ -586,7 +586,7 @@ test "files that spell out the usual sizes and the drawn crop change nothing" (
   faults: Few,
 ) with scenarios {
   fruit = u32(10 * size)
-  crop = shift.Shift(shift.Plan { fruit, seed }).machine.crop
+  crop = shift.Shift(Plan { fruit, seed }).machine.crop
   options = "--seed {seed} --crashes {faults} --partitions {faults} --blackouts {faults / 2}"
   with_tool(() => {
     write_file("sizes.txt", six_sizes.lines().reversed().join("\n"))
