@@ -1,7 +1,7 @@
 // These tests run the real main.
 import server/scenarios { CommandResult, run_command, start_command, write_file }
 
-fn with_tool(scene: fn()) { scenarios.run(main, autostart: false, scene) }
+pub fn with_tool(scene: fn()) { scenarios.run(main, autostart: false, scene) }
 
 const six_sizes = "12 300 65535\n14 260 299\n16 230 259\n18 205 229\n20 185 204\n24 1 184\n"
 
@@ -477,16 +477,6 @@ test "the exit code says whether the report shows all of the work done" (
       and ended.stdout.count("crashes") == crashes
     expect ended.exit_code == if is_done { 0 } else { 1 }
     expect ended.stderr.is_empty() == is_done
-  })
-}
-
-// Node 2 is back in touch at 3.57s, and hasn't heard of node 3's election by 3.60s.
-test "a crash that's meant for the leader doesn't hit the one that it replaced" with scenarios {
-  with_tool(() => {
-    timeline = run_command("--fruit 30 --crashes 2 --partitions 2 --seed 29").stdout.lines()
-    expect timeline[1] == "2.60s: node 2 is cut off for 0.97s"
-    expect timeline[2] == "3.16s: node 3 leads, with 4 fruit bound for cartons (0 past the gate)"
-    expect timeline[3] == "3.60s: node 3 crashes"
   })
 }
 

@@ -1,4 +1,6 @@
 // Runs a machine and its controllers over a simulated network. The same plan gives the same shift.
+part faults
+
 import random
 import ../belt { time_per_cup }
 import ../controller { Controller }
@@ -9,7 +11,6 @@ import ../safety/history { History, is_genuine }
 import ../signals { Command, Gate, Reading }
 import ../sizes { Grams, Sizes, standard }
 import ./audit { Violation }
-import ./faults { Fault, Planned }
 import ./machine { Machine }
 import ./network { Network }
 import ./plan { Plan, usual_fruit }
@@ -48,7 +49,7 @@ pub type Shift {
   pub readonly violations: List<Violation> = [],
   network: Network,
   rng: random.Rng,
-  faults_to_come: List<Planned>,
+  faults_to_come: List<PlannedFault>,
   // Nodes that are cut off can reach each other and the machine, but not the other nodes.
   cut_off_until: List<Duration>,
   // When each node's state is next due to be compared with another's.
@@ -78,7 +79,7 @@ pub fn Shift.new(plan: Plan, sizes: Sizes = standard, own_crop: List<Grams>? = n
   machine = Machine(own_crop else drawn, setup.lanes, random.new(rng.next()))
   network = Network(plan.loss, random.new(rng.next()))
   nodes = List.filled_by(plan.nodes, id => boot(setup, Replica(id, plan.nodes), edit rng, 0s))
-  faults_to_come = faults.schedule(fruit, plan.crashes, plan.partitions, plan.blackouts, edit rng)
+  faults_to_come = schedule_faults(plan, fruit, edit rng)
   cut_off_until = List.filled(plan.nodes, 0s)
   compare_at = List.filled(plan.nodes, 0s)
   Shift {
@@ -148,12 +149,7 @@ fn Shift.step(edit self) {
     if @now >= @compare_at[id] { @audit_state(id) }
   }
 
-  if @faults_to_come.last() is some(next)
-      and next.after_fruit <= @machine.fed
-      and @leader() is some(leader) {
-    @strike(next.fault, leader)
-    @faults_to_come.pop()
-  }
+  @strike_if_due()
 }
 
 fn Shift.advance_belt(edit self) {
@@ -228,40 +224,6 @@ fn Shift.note_takeovers(edit self) {
   }
 
   if newest is some(takeover) { @events.push((@now, :took_over(takeover))) }
-}
-
-fn Shift.is_cut_off(self, id: NodeId) -> Bool { @now < @cut_off_until[id] }
-
-// Of the leaders that aren't cut off, the latest elected. The others haven't heard of it yet.
-fn Shift.leader(self) -> NodeId? {
-  var leaders = List<NodeId>()
-  for id, node in @nodes {
-    if node is :running(it) and it.replica.is_leader() and not @is_cut_off(id) { leaders.push(id) }
-  }
-
-  leaders.max_by(id => @nodes[id].replica().term)
-}
-
-fn Shift.strike(edit self, fault: Fault, leader: NodeId) {
-  @progressed_at = @now
-  running = List.filled_by(@nodes.size, id => id).filter(id => @nodes[id] is :running(_))
-  match fault {
-    :leader_crash => @crash(leader)
-    :any_crash => @crash(running[@rng.below(running.size)])
-    :blackout => for id in running { @crash(id) }
-    :partition => {
-      outage = faults.outage(edit @rng)
-      @cut_off_until[leader] = @now + outage
-      @events.push((@now, :cut_off(leader, outage)))
-    }
-  }
-}
-
-fn Shift.crash(edit self, id: NodeId) {
-  @audit_state(id)  // The crash would wipe out any difference.
-  @nodes[id] = :down(@nodes[id].replica(), @now + faults.outage(edit @rng))
-  proof history.crash(@history, @machine, @nodes, old @nodes, id)
-  @events.push((@now, :crashed(id)))
 }
 
 // This is checked as the command is sent, since the choice may spread before the gate is due.

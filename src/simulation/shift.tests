@@ -4,6 +4,8 @@ import ../packing { Fruit, FruitId, Label }
 import ../replica { Append, Mark, Term }
 import ../totals { Totals }
 
+type Few = Int where 0 <= it <= 6
+
 fn Shift.shipped_ids(self) -> List<Size> {
   @machine.shipped.flat_map(carton => carton.fruit.map(fruit => fruit.id)).sorted()
 }
@@ -11,6 +13,11 @@ fn Shift.shipped_ids(self) -> List<Size> {
 fn expect_all_shipped(shift: Shift) {
   expect shift.is_complete() and shift.is_settled() and shift.violations == []
   expect shift.shipped_ids() == List.filled_by(shift.plan.fruit else 300, n => Size(n + 1))
+}
+
+// The term that a node is leading in, if it's running and thinks that it leads.
+fn leading_term(node: Node) -> Term? {
+  if node is :running(it) and it.replica.is_leader() { it.replica.term } else { none }
 }
 
 test "every fruit is shipped once, with any number of nodes and lanes" {
@@ -37,14 +44,6 @@ test "with no network the shift is abandoned, and no gate has fired" {
 test "with no faults there's one leader, and no fruit goes around" {
   shift = run(Plan { fruit: 60, crashes: 0, loss: 0 })
   expect shift.events.size == 1 and shift.machine.laps == 0
-}
-
-test "each fault that was asked for strikes, and each crashed node comes back" {
-  shift = run(Plan { fruit: 60, crashes: 4, partitions: 2 })
-  expect shift.events.count(((_, event)) => event is :crashed(_)) == 4
-  expect shift.events.count(((_, event)) => event is :restarted(_)) == 4
-  expect shift.events.count(((_, event)) => event is :cut_off(_, _)) == 2
-  expect_all_shipped(shift)
 }
 
 test "a successor goes on filling the cartons that a crashed leader started" {
@@ -190,8 +189,6 @@ test "each node's state is compared every few seconds, even a busy leader's" {
     expect shift.compare_at.all(due => shift.now - due < 3s)
   }
 }
-
-type Few = Int where 0 <= it <= 6
 
 test "whatever fails, no rule is broken and every fruit is shipped" (
   seed: u64,
@@ -419,40 +416,6 @@ test "a takeover keeps a carton's time, and only a blackout starts it again" {
   expect due + lost <= seen.left_at[0] < due + lost + outage + leeway
 }
 
-// The terms of the nodes that think they lead, and aren't cut off.
-fn Shift.leading_terms(self) -> List<Term> {
-  @nodes.filter_map(node => {
-    if @is_cut_off(node.replica().id) { none } else { standing(node).leads_in }
-  })
-}
-
-// A fault is made due whenever a leader comes back from being cut off and finds a successor.
-test "a fault that's meant for the leader never leaves a later one at work" (
-  seed: u64,
-  size: Few,
-  loss: Few,
-  is_crash: Bool,
-) {
-  var shift =
-    Shift(Plan { fruit: 60, nodes: 3 + size, crashes: 0, partitions: 4, loss: 5 * loss, seed })
-  var spare_faults = 4
-  while not shift.is_over() {
-    if spare_faults > 0 and shift.leading_terms().size > 1 {
-      spare_faults -= 1
-      fault: Fault = if is_crash { :leader_crash } else { :partition }
-      shift.faults_to_come.push(Planned { after_fruit: 0, fault })
-    }
-
-    seen = shift.events.size
-    shift.step()
-    for (_, event) in shift.events[seen..] {
-      if event is :crashed(hit) | :cut_off(hit, _) {
-        expect shift.leading_terms().all(term => term < shift.nodes[hit].replica().term)
-      }
-    }
-  }
-}
-
 // The takeovers that the timeline shows at this moment.
 fn Shift.shown_now(self) -> List<Takeover> {
   @events.filter_map(((time, event)) => {
@@ -481,11 +444,7 @@ fn expect_no_false_leader(events: [(Duration, Event)]) {
 data Standing { leads_in: Term?, committed: Size }
 
 fn standing(node: Node) -> Standing {
-  is_leading = node is :running(it) and it.replica.is_leader()
-  Standing {
-    leads_in: if is_leading { node.replica().term } else { none },
-    committed: node.replica().committed,
-  }
+  Standing { leads_in: leading_term(node), committed: node.replica().committed }
 }
 
 // The takeover that this node has just learned is stored, if it was leading in that term, and what
