@@ -1,11 +1,7 @@
 // Checks the rules from outside, against the nodes' disks and the machine's real cartons.
-import ../belt { distance_to_gate }
-import ../grader { Grader }
-import ../packing { FruitId, Label }
-import ../replica { Entry }
-import ../signals { Gate }
-import ../sizes { Sizes }
-import ./machine { PackedCarton }
+part of shift
+
+const time_between_comparisons = 1s
 
 pub type Violation =
   | unstored_choice(Gate)
@@ -32,13 +28,83 @@ pub Violation is Shown {
   }
 }
 
+// This is checked as the command is sent, since the choice may spread before the gate is due.
+fn Shift.audit_gate(edit self, gate: Gate) {
+  copies = @nodes.count(node => supports(node.replica().log, gate))
+  if 2 * copies <= @nodes.size { @violations.push(:unstored_choice(gate)) }
+}
+
 // Whether this log holds the weighing that the gate is fired for.
-pub fn supports(log: [Entry], gate: Gate) -> Bool {
+fn supports(log: [Entry], gate: Gate) -> Bool {
   log.get(gate.choice)?.choice is some(:weighed(weighing))
     and weighing.position + distance_to_gate(gate.outlet) == gate.position
 }
 
-pub fn check_carton(
+fn Shift.audit_nodes_that_are_due(edit self) {
+  for id in 0..@nodes.size {
+    if @now >= @compare_at[id] { @audit_state_quickly(id) }
+  }
+}
+
+// Compares a node with the first other one that has replayed as many choices. If there's none, its
+// comparison stays due.
+fn Shift.audit_state_quickly(edit self, id: NodeId) {
+  :running(own) = @nodes[id] else return
+  for peer, node in @nodes {
+    if peer != id and node is :running(other) and other.grader.applied == own.grader.applied {
+      if quick_comparison_differs(own.grader, other.grader) { @violations.push_unique(:diverged) }
+      for each in [id, peer] { @compare_at[each] = @now + time_between_comparisons }
+      return
+    }
+  }
+}
+
+// Like the whole comparison, but of what's finished it only compares the counts. So its cost
+// doesn't grow as the shift goes on.
+fn quick_comparison_differs(a: Grader, b: Grader) -> Bool {
+  if a.applied != b.applied { return false }
+  a.riders != b.riders
+    or a.rejects != b.rejects
+    or a.packing.open != b.packing.open
+    or a.packing.open.any(label => a.packing.cartons[label] != b.packing.cartons[label])
+    or a.packing.cartons.size != b.packing.cartons.size
+    or a.packing.assigned.size != b.packing.assigned.size
+    or a.takeovers.size != b.takeovers.size
+    or a.takeovers.last() != b.takeovers.last()
+}
+
+fn Shift.audit_the_end(edit self) {
+  @audit_whole_states()
+  @audit_cartons()
+  @audit_spills()
+  @audit_bin()
+}
+
+fn Shift.audit_whole_states(edit self) {
+  for id, node in @nodes {
+    :running(a) = node else continue
+    if @nodes[..id].any(
+      other => other is :running(b) and whole_comparison_differs(a.grader, b.grader)
+    ) {
+      @violations.push_unique(:diverged)
+    }
+  }
+}
+
+// Whether two graders have replayed as many choices, and yet aren't the same.
+fn whole_comparison_differs(a: Grader, b: Grader) -> Bool { a.applied == b.applied and a != b }
+
+// Compares the real cartons with a fresh replay of the longest committed log.
+fn Shift.audit_cartons(edit self) {
+  node = @nodes.max_by(node => node.replica().committed) else panic("a plan has at least one node")
+  var grader = Grader(copy @setup)
+  for entry in node.replica().log[..node.replica().committed] { grader.apply(entry.choice) }
+  for carton in @machine.shipped + @machine.unshipped() {
+    @violations.append(check_carton(carton, @setup.sizes, grader.packing.assigned))
+  }
+}
+
+fn check_carton(
   carton: PackedCarton,
   sizes: Sizes,
   assigned: Map<FruitId, Label>,
@@ -63,18 +129,14 @@ pub fn check_carton(
   violations
 }
 
-pub fn have_diverged(a: Grader, b: Grader) -> Bool { a.applied == b.applied and a != b }
+fn Shift.audit_spills(edit self) {
+  for fruit in @machine.spilled { @violations.push(:spilled(fruit.id)) }
+}
 
-// Like `have_diverged`, but of what's finished it only compares the counts. So its cost doesn't
-// grow as the shift goes on.
-pub fn are_diverging(a: Grader, b: Grader) -> Bool {
-  if a.applied != b.applied { return false }
-  a.riders != b.riders
-    or a.rejects != b.rejects
-    or a.packing.open != b.packing.open
-    or a.packing.open.any(label => a.packing.cartons[label] != b.packing.cartons[label])
-    or a.packing.cartons.size != b.packing.cartons.size
-    or a.packing.assigned.size != b.packing.assigned.size
-    or a.takeovers.size != b.takeovers.size
-    or a.takeovers.last() != b.takeovers.last()
+fn Shift.audit_bin(edit self) {
+  for fruit in @machine.rejected {
+    if @setup.sizes.class_of(fruit.grams) is not none {
+      @violations.push(:wrongly_rejected(fruit.id))
+    }
+  }
 }

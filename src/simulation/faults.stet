@@ -60,7 +60,7 @@ fn Shift.strike(edit self, fault: Fault, leader: NodeId) {
 }
 
 fn Shift.crash(edit self, id: NodeId) {
-  @audit_state(id)  // The crash would wipe out any difference.
+  @audit_state_quickly(id)  // The crash would wipe out any difference.
   @nodes[id] = :down(@nodes[id].replica(), @now + draw_outage(edit @rng))
   proof history.crash(@history, @machine, @nodes, old @nodes, id)
   @events.push((@now, :crashed(id)))

@@ -1,22 +1,20 @@
 // Runs a machine and its controllers over a simulated network. The same plan gives the same shift.
-part faults
+part audit, faults
 
 import random
-import ../belt { time_per_cup }
+import ../belt { distance_to_gate, time_per_cup }
 import ../controller { Controller }
 import ../grader { Grader, Setup, Takeover }
-import ../packing { Lane }
-import ../replica { Message, NodeId, Replica }
+import ../packing { FruitId, Label, Lane }
+import ../replica { Entry, Message, NodeId, Replica }
 import ../safety/history { History, is_genuine }
 import ../signals { Command, Gate, Reading }
 import ../sizes { Grams, Sizes, standard }
-import ./audit { Violation }
-import ./machine { Machine }
+import ./machine { Machine, PackedCarton }
 import ./network { Network }
 import ./plan { Plan, usual_fruit }
 
 const time_per_step = 10ms
-const time_between_comparisons = 1s
 
 // A shift is abandoned when it has made no progress for this long.
 pub const patience = 10m
@@ -111,9 +109,7 @@ pub fn run(plan: Plan, sizes: Sizes = standard, own_crop: List<Grams>? = none) -
 
 fn Shift.finish(edit self) {
   while not @is_over() { @step() }
-  @audit_states()
-  @audit_cartons()
-  @audit_bin()
+  @audit_the_end()
 }
 
 // Whether every fruit has been shipped or rejected, and every fault has struck.
@@ -145,10 +141,7 @@ fn Shift.step(edit self) {
   }
 
   @note_takeovers()
-  for id in 0..@nodes.size {
-    if @now >= @compare_at[id] { @audit_state(id) }
-  }
-
+  @audit_nodes_that_are_due()
   @strike_if_due()
 }
 
@@ -224,52 +217,4 @@ fn Shift.note_takeovers(edit self) {
   }
 
   if newest is some(takeover) { @events.push((@now, :took_over(takeover))) }
-}
-
-// This is checked as the command is sent, since the choice may spread before the gate is due.
-fn Shift.audit_gate(edit self, gate: Gate) {
-  copies = @nodes.count(node => audit.supports(node.replica().log, gate))
-  if 2 * copies <= @nodes.size { @violations.push(:unstored_choice(gate)) }
-}
-
-// Compares a node with the first other one that has replayed as many choices. If there's none, its
-// comparison stays due.
-fn Shift.audit_state(edit self, id: NodeId) {
-  :running(own) = @nodes[id] else return
-  for peer, node in @nodes {
-    if peer != id and node is :running(other) and other.grader.applied == own.grader.applied {
-      if audit.are_diverging(own.grader, other.grader) { @violations.push_unique(:diverged) }
-      for each in [id, peer] { @compare_at[each] = @now + time_between_comparisons }
-      return
-    }
-  }
-}
-
-fn Shift.audit_states(edit self) {
-  for id, node in @nodes {
-    :running(a) = node else continue
-    if @nodes[..id].any(other => other is :running(b) and audit.have_diverged(a.grader, b.grader)) {
-      @violations.push_unique(:diverged)
-    }
-  }
-}
-
-// Compares the real cartons with a fresh replay of the longest committed log.
-fn Shift.audit_cartons(edit self) {
-  node = @nodes.max_by(node => node.replica().committed) else panic("a plan has at least one node")
-  var grader = Grader(copy @setup)
-  for entry in node.replica().log[..node.replica().committed] { grader.apply(entry.choice) }
-  for carton in @machine.shipped + @machine.unshipped() {
-    @violations.append(audit.check_carton(carton, @setup.sizes, grader.packing.assigned))
-  }
-
-  for fruit in @machine.spilled { @violations.push(:spilled(fruit.id)) }
-}
-
-fn Shift.audit_bin(edit self) {
-  for fruit in @machine.rejected {
-    if @setup.sizes.class_of(fruit.grams) is not none {
-      @violations.push(:wrongly_rejected(fruit.id))
-    }
-  }
 }

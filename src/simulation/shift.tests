@@ -1,7 +1,6 @@
-import ../grader { Choice }
 import ../input { parse_sizes }
-import ../packing { Fruit, FruitId, Label }
-import ../replica { Append, Mark, Term }
+import ../packing { Fruit }
+import ../replica { Term }
 import ../totals { Totals }
 
 type Few = Int where 0 <= it <= 6
@@ -18,6 +17,15 @@ fn expect_all_shipped(shift: Shift) {
 // The term that a node is leading in, if it's running and thinks that it leads.
 fn leading_term(node: Node) -> Term? {
   if node is :running(it) and it.replica.is_leader() { it.replica.term } else { none }
+}
+
+// Takes a carton away, behind the controllers' backs, just before the only fruit drops into it.
+pub fn with_a_spill() -> Shift {
+  var shift = Shift(Plan { fruit: 1, lanes: 1, crashes: 0, loss: 0 })
+  while shift.machine.fed == 0 { shift.step() }
+  shift.machine.obey(:eject(Label { lane: 1, number: 1 }))
+  shift.finish()
+  shift
 }
 
 test "every fruit is shipped once, with any number of nodes and lanes" {
@@ -76,120 +84,6 @@ test "a cut-off leader goes on choosing beside its successor, and none of that i
   expect_all_shipped(shift)
 }
 
-test "the audit notices a gate that no node chose" {
-  var shift = Shift(Plan { fruit: 1, crashes: 0 })
-  while shift.machine.fed == 0 { shift.step() }
-  gate = Gate { outlet: 1, position: shift.machine.position + 13, choice: 999 }
-  shift.audit_gate(gate)
-  shift.machine.obey(:fire(gate))
-  shift.finish()
-  expect shift.violations
-    == [:unstored_choice(gate), :wrong_carton(1, Label { lane: 1, number: 1 })]
-}
-
-test "the audit checks each gate as it's sent, and half of the disks aren't enough" {
-  (nodes, copies, is_enough) = each((3, 1, false), (3, 2, true), (4, 2, false), (4, 3, true))
-  var shift = Shift(Plan { fruit: 1, nodes, crashes: 0, loss: 0 })
-  while shift.machine.fed == 0 { shift.step() }
-  for _ in 0..50 { shift.step() }
-
-  // The weighing is committed by now, and then some followers lose their disks.
-  leader = shift.leader() else panic("no leader")
-  for offset in copies..nodes {
-    id = (leader + offset) % nodes
-    shift.nodes[id] = :down(Replica(id, nodes), 1h)
-  }
-
-  while shift.machine.on_belt() > 0 { shift.step() }
-  expect shift.violations.is_empty() == is_enough
-  expect shift.violations.all(violation => violation is :unstored_choice(_))
-}
-
-// Takes a carton away, behind the controllers' backs, just before the only fruit drops into it.
-pub fn with_a_spill() -> Shift {
-  var shift = Shift(Plan { fruit: 1, lanes: 1, crashes: 0, loss: 0 })
-  while shift.machine.fed == 0 { shift.step() }
-  shift.machine.obey(:eject(Label { lane: 1, number: 1 }))
-  shift.finish()
-  shift
-}
-
-test "the audit of a whole shift notices a spill" {
-  expect with_a_spill().violations == [:spilled(1)]
-}
-
-test "the audit of a whole shift notices a good fruit in the bin" {
-  var shift = Shift(Plan { fruit: 1, lanes: 1, crashes: 0, loss: 100 })
-  while shift.machine.fed == 0 { shift.step() }
-  shift.machine.obey(:fire(Gate { outlet: 2, position: shift.machine.position + 16, choice: 0 }))
-  shift.finish()
-  expect shift.violations == [:wrongly_rejected(1)]
-}
-
-test "the audit of a whole shift notices a bad carton, whether or not it has been shipped" {
-  // No command gets through, but the first gate is stuck open.
-  var shift = Shift(Plan { fruit: 25, crashes: 0, loss: 100 })
-  for position in 0..200 {
-    shift.machine.obey(:fire(Gate { outlet: 1, position, choice: 0 }))
-  }
-
-  while shift.machine.position < 200 { shift.step() }
-  carton = Label { lane: 1, number: 1 }
-  if each(false, true) { shift.machine.obey(:eject(carton)) }
-  shift.finish()
-
-  expect shift.violations[..2] == [:mixed_sizes(carton), :overfilled(carton)]
-  expect shift.violations[2..] == List.filled_by(25, n => Violation.wrong_carton(n + 1, carton))
-}
-
-// Restarts a node with another first choice on its disk, and returns the one that was there.
-fn Shift.forge_disk(edit self, id: NodeId, choice: Choice) -> Choice {
-  was = copy @nodes[id].replica()
-  var entries = copy was.log, disk = Replica(id, @nodes.size)
-  entries[0].choice = choice
-  append = Append { after: Mark { size: 0, term: 0 }, entries, committed: was.committed }
-  _ = disk.receive(Message { from: id, to: id, term: was.term, body: :append(append) })
-  @nodes[id] = boot(@setup, disk, edit @rng, @now)
-  was.log[0].choice
-}
-
-// In place of the first takeover, this changes a node's state and none of its commands.
-const false_takeover: Choice = :took_over(99, 0)
-
-test "the audit of a whole shift notices a divergence at the end, however old its cause" {
-  var shift = run(Plan { fruit: 10, crashes: 2, loss: 0 })
-  expect shift.events.count(((_, event)) => event is :took_over(_)) > 1
-  _ = shift.forge_disk(each(0..3), false_takeover)
-  shift.finish()
-  expect shift.violations == [:diverged]
-}
-
-test "the audit of a whole shift notices a divergence that's gone by the end" {
-  var shift = Shift(Plan { fruit: 100, nodes: each(2, 3, 5), crashes: 0, loss: 0 })
-  while shift.machine.fed < 20 { shift.step() }
-  follower = ((shift.leader() else panic("no leader")) + 1) % shift.nodes.size
-  true_takeover = shift.forge_disk(follower, false_takeover)
-  for _ in 0..200 { shift.step() }
-  _ = shift.forge_disk(follower, true_takeover)
-  shift.finish()
-  expect shift.is_complete() and shift.is_settled() and shift.violations == [:diverged]
-}
-
-test "a node is compared just before a crash wipes out its state" {
-  var shift = run(Plan { fruit: 10, crashes: 0, loss: 0 })
-  _ = shift.forge_disk(0, false_takeover)
-  shift.crash(0)
-  expect shift.violations == [:diverged]
-}
-
-test "each node's state is compared every few seconds, even a busy leader's" {
-  var shift = Shift(Plan { nodes: each(2, 3, 5), crashes: 0 })
-  while not shift.is_over() {
-    shift.step()
-    expect shift.compare_at.all(due => shift.now - due < 3s)
-  }
-}
-
 test "whatever fails, no rule is broken and every fruit is shipped" (
   seed: u64,
   size: Few,
@@ -213,7 +107,7 @@ test "whatever fails, no rule is broken and every fruit is shipped" (
   // The nodes' whole states are compared all through the shift, and not only at its end.
   while not shift.is_over() {
     shift.step()
-    if shift.now.ms() % 500 == 0 { shift.audit_states() }
+    if shift.now.ms() % 500 == 0 { shift.audit_whole_states() }
   }
 
   shift.finish()
