@@ -1,5 +1,5 @@
 // Runs a machine and its controllers over a simulated network. The same plan gives the same shift.
-part audit, faults
+part audit, faults, timeline
 
 import random
 import ../belt { distance_to_gate, time_per_cup }
@@ -28,12 +28,6 @@ pub fn Node.replica(self) -> read Replica {
     :down(disk, _) => disk
   }
 }
-
-pub type Event =
-  | crashed(NodeId)
-  | restarted(NodeId)
-  | cut_off(node: NodeId, outage: Duration)
-  | took_over(Takeover)
 
 pub type Shift {
   pub readonly plan: Plan,
@@ -199,22 +193,4 @@ fn Shift.deliver_command(edit self, command: Command) {
 
   @machine.obey(command)
   proof history.obey(@history, @machine, old @machine, @nodes, command)
-}
-
-// A leader only commits up to an entry of its own term. So the newest takeover in any node's replay
-// was completed by its own node, and in this step if it's new. Any other new one was left for a
-// successor to commit, or is already out of date. This has to run before a fault strikes, since a
-// crash loses the replay.
-fn Shift.note_takeovers(edit self) {
-  var newest: Takeover? = none
-  for node in @nodes {
-    :running(controller) = node else continue
-    takeovers = controller.grader.takeovers
-    if takeovers.size > @takeovers_seen {
-      newest = takeovers.last()
-      @takeovers_seen = takeovers.size
-    }
-  }
-
-  if newest is some(takeover) { @events.push((@now, :took_over(takeover))) }
 }

@@ -310,163 +310,6 @@ test "a takeover keeps a carton's time, and only a blackout starts it again" {
   expect due + lost <= seen.left_at[0] < due + lost + outage + leeway
 }
 
-// The takeovers that the timeline shows at this moment.
-fn Shift.shown_now(self) -> List<Takeover> {
-  @events.filter_map(((time, event)) => {
-    if time == @now and event is :took_over(found) { found } else { none }
-  })
-}
-
-// Reads the timeline as its reader would, who knows nothing of terms or logs.
-fn expect_no_false_leader(events: [(Duration, Event)]) {
-  var down = Set<NodeId>(), last_shown_at = 0s
-  for (time, event) in events {
-    match event {
-      :crashed(id) => _ = down.add(id)
-      :restarted(id) => _ = down.swap_remove(id)
-      :cut_off(_, _) => {}
-      :took_over(found) => {
-        expect not down.has(found.node)
-        expect time > last_shown_at
-        last_shown_at = time
-      }
-    }
-  }
-}
-
-// The term that a node is leading in, and how much it knows that a majority has stored.
-data Standing { leads_in: Term?, committed: Size }
-
-fn standing(node: Node) -> Standing {
-  Standing { leads_in: leading_term(node), committed: node.replica().committed }
-}
-
-// The takeover that this node has just learned is stored, if it was leading in that term, and what
-// it found on the belt.
-fn completed_since(setup: Setup, before: Standing, node: Replica) -> (Term, Takeover)? {
-  term = try (if node.is_leader() { node.term } else { before.leads_in })
-  for at in before.committed..node.committed {
-    if node.log[at].term == term and node.log[at].choice is :took_over(_, _) {
-      var grader = Grader(setup)
-      for entry in node.log[..at + 1] { grader.apply(entry.choice) }
-      return (term, try grader.takeovers.last())
-    }
-  }
-
-  none
-}
-
-// There's little fruit, so that faults come close together and interrupt takeovers.
-test "whatever fails, a takeover is shown just when its own node completes it" (
-  seed: u64,
-  size: Few,
-  crashes: Few,
-  partitions: Few,
-  blackouts: Few,
-  loss: Few,
-) {
-  var shift = Shift(Plan {
-    fruit: 20,
-    nodes: 1 + size,
-    crashes: u16(3 * crashes),
-    partitions: u16(2 * partitions),
-    blackouts: u16(blackouts / 2),
-    loss: 5 * loss,
-    seed,
-  })
-
-  var shown_term: Term = 0
-  while not shift.is_over() {
-    before = shift.nodes.map(standing)
-    shift.step()
-
-    // Of those that were completed at this moment, the latest is due, unless it's out of date.
-    var due = List<Takeover>()
-    for id, node in shift.nodes {
-      if completed_since(shift.setup, before[id], node.replica()) is some((term, found))
-          and term > shown_term {
-        expect found.node == id
-        (shown_term, due) = (term, [found])
-      }
-    }
-
-    expect shift.shown_now() == due
-  }
-
-  expect shown_term > 0
-  expect_no_false_leader(shift.events)
-}
-
-// Hands one node's message to another, and returns the reply without delivering it.
-fn Shift.reply_to(edit self, from: NodeId, to: NodeId) -> Message {
-  message = @nodes[from].replica().message_for(to) else panic("a follower has nothing to say")
-  :running(controller) = edit @nodes[to] else panic("the node is down")
-  controller.receive(message) else panic("no reply")
-}
-
-// Elects a node, and has its voter store the takeover. Returns the reply that would complete it.
-fn Shift.begin_takeover(edit self, id: NodeId, voter: NodeId) -> Message {
-  @now += 1s
-  @tick(id)
-  loop {
-    reply = @reply_to(id, voter)
-    if reply.body is :stored(_) { return reply }
-    @deliver_message(reply)
-  }
-}
-
-// Node 0 began a takeover, and then node 1 did. These messages are still on their way.
-type Late =
-  | stored_0  // Tells node 0 that its takeover is stored.
-  | stored_1  // Tells node 1 the same.
-  | depose_0  // Tells node 0 of node 1's term.
-
-// Delivers each list of messages at one moment, and returns who is said to lead at each.
-fn leaders_shown(moments: List<List<Late>>) -> List<List<NodeId>> {
-  var shift = Shift(Plan { fruit: 0, crashes: 0 })
-  stored_0 = shift.begin_takeover(0, 1)
-  stored_1 = shift.begin_takeover(1, 2)
-  depose_0 = shift.nodes[1].replica().message_for(0) else panic("a leader always has a message")
-
-  var shown = List<List<NodeId>>()
-  for arrivals in moments {
-    shift.now += time_per_step
-    for late in arrivals {
-      shift.deliver_message(match late {
-        :stored_0 => stored_0
-        :stored_1 => stored_1
-        :depose_0 => depose_0
-      })
-    }
-
-    shift.note_takeovers()
-    shown.push(shift.shown_now().map(found => found.node))
-  }
-
-  shown
-}
-
-test "a takeover that's completed before its successor's is shown, and only once" {
-  expect leaders_shown([[:stored_0], [:stored_0], [:stored_1]]) == [[0], [], [1]]
-}
-
-test "a takeover is shown even if its node steps down within the same moment" {
-  expect leaders_shown([[:stored_0, :depose_0], [:stored_1]]) == [[0], [1]]
-}
-
-test "a node that steps down before it learns that its takeover is stored gets no line" {
-  expect leaders_shown([[:depose_0, :stored_0], [:stored_1]]) == [[], [1]]
-}
-
-test "an earlier takeover isn't shown after a later one" {
-  expect leaders_shown([[:stored_1], [:stored_0]]) == [[1], []]
-}
-
-test "of two takeovers that are completed at one moment, only the later is shown" {
-  expect leaders_shown([[:stored_0, :stored_1], []]) == [[1], []]
-  expect leaders_shown([[:stored_1, :stored_0], []]) == [[1], []]
-}
-
 test "a reject that misses its gate goes around, and lands on a later lap" {
   var shift = Shift(Plan { fruit: 1, lanes: each(1, 255), crashes: 0 }, parse_sizes("1 1 1"))
   while shift.machine.fed == 0 { shift.step() }
