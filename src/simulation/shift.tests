@@ -5,6 +5,30 @@ import ../totals { Totals }
 
 type Few = Int where 0 <= it <= 6
 
+// What a test draws for a shift. Each number is only a step on a scale, which `plan` spells out.
+data Draw {
+  seed: u64,
+  nodes: Few,
+  lanes: Few,
+  crashes: Few,
+  partitions: Few,
+  blackouts: Few,
+  loss: Few,
+}
+
+fn Draw.plan(self, fruit: u32) -> Plan {
+  Plan {
+    fruit,
+    lanes: 3 + @lanes,
+    nodes: 1 + @nodes,
+    crashes: u16(@crashes),
+    partitions: u16(@partitions),
+    blackouts: u16(@blackouts / 2),
+    loss: 5 * @loss,
+    seed: @seed,
+  }
+}
+
 fn Shift.shipped_ids(self) -> List<Size> {
   @machine.shipped.flat_map(carton => carton.fruit.map(fruit => fruit.id)).sorted()
 }
@@ -26,6 +50,33 @@ pub fn with_a_spill() -> Shift {
   shift.machine.obey(:eject(Label { lane: 1, number: 1 }))
   shift.finish()
   shift
+}
+
+// When each fruit was given its carton and when it really landed, and when each carton left.
+data Sightings {
+  assigned_at: Map<FruitId, Duration> = Map(),
+  landed_at: Map<FruitId, Duration> = Map(),
+  left_at: List<Duration> = [],
+}
+
+fn Shift.watch_to_the_end(edit self) -> Sightings {
+  var seen = Sightings {}
+  while not @is_over() {
+    @step()
+    for node in @nodes {
+      :running(it) = node else continue
+      for id, _ in it.grader.riders { _ = seen.assigned_at.get_or_insert(id, @now) }
+    }
+
+    for carton in @machine.unshipped() {
+      for fruit in carton.fruit { _ = seen.landed_at.get_or_insert(fruit.id, @now) }
+    }
+
+    seen.left_at.grow_to(@machine.shipped.size, @now)
+  }
+
+  @finish()
+  seen
 }
 
 test "every fruit is shipped once, with any number of nodes and lanes" {
@@ -84,25 +135,8 @@ test "a cut-off leader goes on choosing beside its successor, and none of that i
   expect_all_shipped(shift)
 }
 
-test "whatever fails, no rule is broken and every fruit is shipped" (
-  seed: u64,
-  size: Few,
-  lanes: Few,
-  crashes: Few,
-  partitions: Few,
-  blackouts: Few,
-  loss: Few,
-) {
-  var shift = Shift(Plan {
-    fruit: 80,
-    lanes: 3 + lanes,
-    nodes: 1 + size,
-    crashes: u16(crashes),
-    partitions: u16(partitions),
-    blackouts: u16(blackouts / 2),
-    loss: 5 * loss,
-    seed,
-  })
+test "whatever fails, no rule is broken and every fruit is shipped" (draw: Draw) {
+  var shift = Shift(draw.plan(fruit: 80))
 
   // The nodes' whole states are compared all through the shift, and not only at its end.
   while not shift.is_over() {
@@ -116,23 +150,15 @@ test "whatever fails, no rule is broken and every fruit is shipped" (
 
 // There's little fruit, so that the faults come back to back, and each hits a leader that has just
 // been elected. A node is out for 6 seconds at most, and an election may take a few tries.
-test "soon after any run of faults a node takes over, and every fruit is shipped" (
-  seed: u64,
-  size: Few,
-  lanes: Few,
-  crashes: Few,
-  partitions: Few,
-  blackouts: Few,
-) {
+test "soon after any run of faults a node takes over, and every fruit is shipped" (draw: Draw) {
   var shift = Shift(Plan {
-    fruit: 10,
-    lanes: 255 - 42 * lanes,
-    nodes: 2 + size,
-    crashes: u16(2 * crashes),
-    partitions: u16(1 + 8 * partitions),
-    blackouts: u16(blackouts),
+    ..draw.plan(fruit: 10),
+    lanes: 255 - 42 * draw.lanes,
+    nodes: 2 + draw.nodes,
+    crashes: u16(2 * draw.crashes),
+    partitions: u16(1 + 8 * draw.partitions),
+    blackouts: u16(draw.blackouts),
     loss: 0,
-    seed,
   })
 
   while not shift.faults_to_come.is_empty() {
@@ -150,25 +176,8 @@ test "soon after any run of faults a node takes over, and every fruit is shipped
 }
 
 // So a log grows with the work that there is to do, and not with how often it's heard of.
-test "whatever fails, a log has each new carton and each landing once" (
-  seed: u64,
-  size: Few,
-  lanes: Few,
-  crashes: Few,
-  partitions: Few,
-  blackouts: Few,
-  loss: Few,
-) {
-  shift = run(Plan {
-    fruit: 30,
-    lanes: 3 + lanes,
-    nodes: 1 + size,
-    crashes: u16(crashes),
-    partitions: u16(partitions),
-    blackouts: u16(blackouts / 2),
-    loss: 5 * loss,
-    seed,
-  })
+test "whatever fails, a log has each new carton and each landing once" (draw: Draw) {
+  shift = run(draw.plan(fruit: 30))
 
   expect_all_shipped(shift)
   choices = shift.nodes[0].replica().log.map(entry => entry.choice)
@@ -179,88 +188,30 @@ test "whatever fails, a log has each new carton and each landing once" (
 // This watches the real cartons. The loss is heavy, so that fruit goes around for longer than the
 // idle timer runs, and landings are slow to be committed.
 test "whatever fails, a short carton only leaves 15 seconds or more after its last landing" (
-  seed: u64,
-  size: Few,
-  lanes: Few,
-  crashes: Few,
-  partitions: Few,
-  loss: Few,
+  draw: Draw,
 ) {
   var shift = Shift(Plan {
-    fruit: 40,
-    lanes: 10 + 5 * lanes,
-    nodes: 1 + size,
-    crashes: u16(crashes),
-    partitions: u16(partitions),
-    loss: 50 - 3 * loss,
-    seed,
+    ..draw.plan(fruit: 40),
+    lanes: 10 + 5 * draw.lanes,
+    blackouts: 0,
+    loss: 50 - 3 * draw.loss,
   })
 
-  var landed_at = Map<FruitId, Duration>()
-  while not shift.is_over() {
-    shipped_before = shift.machine.shipped.size
-    shift.step()
-    for carton in shift.machine.unshipped() {
-      for fruit in carton.fruit { _ = landed_at.get_or_insert(fruit.id, shift.now) }
-    }
-
-    for carton in shift.machine.shipped[shipped_before..] {
-      last = carton.fruit.last() else panic("an empty carton was shipped")
-      if not carton.is_full(standard) { expect shift.now - landed_at[last.id] >= 15s }
-    }
-  }
-
+  seen = shift.watch_to_the_end()
   expect not shift.machine.shipped.is_empty()
-}
-
-// When each fruit was given its carton and when it really landed, and when each carton left.
-data Sightings {
-  assigned_at: Map<FruitId, Duration> = Map(),
-  landed_at: Map<FruitId, Duration> = Map(),
-  left_at: List<Duration> = [],
-}
-
-fn Shift.watch_to_the_end(edit self) -> Sightings {
-  var seen = Sightings {}
-  while not @is_over() {
-    @step()
-    for node in @nodes {
-      :running(it) = node else continue
-      for id, _ in it.grader.riders { _ = seen.assigned_at.get_or_insert(id, @now) }
-    }
-
-    for carton in @machine.unshipped() {
-      for fruit in carton.fruit { _ = seen.landed_at.get_or_insert(fruit.id, @now) }
-    }
-
-    seen.left_at.grow_to(@machine.shipped.size, @now)
+  for at, carton in shift.machine.shipped {
+    last = carton.fruit.last() else panic("an empty carton was shipped")
+    if not carton.is_full(standard) { expect seen.left_at[at] - seen.landed_at[last.id] >= 15s }
   }
-
-  @finish()
-  seen
 }
 
 // The times run from less than a fruit's trip to its lane to more than the idle timer's.
-test "whatever fails, a short carton only leaves once its fill time is up" (
-  seed: u64,
-  time: Few,
-  size: Few,
-  lanes: Few,
-  crashes: Few,
-  partitions: Few,
-  blackouts: Few,
-  loss: Few,
-) {
+test "whatever fails, a short carton only leaves once its fill time is up" (draw: Draw, time: Few) {
   fill_time = 1 + time * time
   var shift = Shift(Plan {
-    fruit: 50,
-    lanes: 3 + 2 * lanes,
-    nodes: 1 + size,
-    crashes: u16(crashes),
-    partitions: u16(partitions),
-    blackouts: u16(blackouts / 2),
-    loss: 7 * loss,
-    seed,
+    ..draw.plan(fruit: 50),
+    lanes: 3 + 2 * draw.lanes,
+    loss: 7 * draw.loss,
     fill_time,
   })
 
@@ -330,14 +281,8 @@ test "landings in the bin are progress, however long they're all there is" {
 
 // Each size takes some of its own 40 g band of the drawn crop's weights.
 test "whatever fails, just the fruit that fits no size is rejected, and the rest is packed by size" (
-  seed: u64,
+  draw: Draw,
   widths: [Few; 5],
-  size: Few,
-  lanes: Few,
-  crashes: Few,
-  partitions: Few,
-  blackouts: Few,
-  loss: Few,
 ) {
   var text = "", count_for = Map<Int, Int>()
   for band, width in widths {
@@ -346,18 +291,7 @@ test "whatever fails, just the fruit that fits no size is rejected, and the rest
     for grams in lightest..=lightest + 6 * width { count_for[grams] = count }
   }
 
-  plan = Plan {
-    fruit: 50,
-    lanes: 1 + lanes,
-    nodes: 1 + size,
-    crashes: u16(crashes),
-    partitions: u16(partitions),
-    blackouts: u16(blackouts / 2),
-    loss: 5 * loss,
-    seed,
-  }
-
-  shift = run(plan, parse_sizes(text))
+  shift = run(Plan { ..draw.plan(fruit: 50), lanes: 1 + draw.lanes }, parse_sizes(text))
   expect shift.is_complete() and shift.is_settled() and shift.violations == []
 
   rejected = shift.machine.rejected

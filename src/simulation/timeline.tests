@@ -101,22 +101,12 @@ fn leaders_shown(moments: List<List<Late>>) -> List<List<NodeId>> {
 // In any shift
 
 // There's little fruit, so that faults come close together and interrupt takeovers.
-test "whatever fails, a takeover is shown just when its own node completes it" (
-  seed: u64,
-  size: Few,
-  crashes: Few,
-  partitions: Few,
-  blackouts: Few,
-  loss: Few,
-) {
+test "whatever fails, a takeover is shown just when its own node completes it" (draw: Draw) {
   var shift = Shift(Plan {
-    fruit: 20,
-    nodes: 1 + size,
-    crashes: u16(3 * crashes),
-    partitions: u16(2 * partitions),
-    blackouts: u16(blackouts / 2),
-    loss: 5 * loss,
-    seed,
+    ..draw.plan(fruit: 20),
+    lanes: 10,
+    crashes: u16(3 * draw.crashes),
+    partitions: u16(2 * draw.partitions),
   })
 
   var shown_term: Term = 0
