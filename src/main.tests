@@ -9,34 +9,12 @@ pub fn expect_report(options: Str, expected: Str) {
   })
 }
 
-const six_sizes = "12 300 65535\n14 260 299\n16 230 259\n18 205 229\n20 185 204\n24 1 184\n"
+pub const six_sizes = "12 300 65535\n14 260 299\n16 230 259\n18 205 229\n20 185 204\n24 1 184\n"
 
-test "it prints the takeovers, and every carton's contents" with scenarios {
-  expected = """
-    0.56s: node 3 leads, with 0 fruit bound for cartons (0 past the gate)
-    2.20s: node 3 crashes
-    2.89s: node 2 leads, with 2 fruit bound for cartons (0 past the gate)
-    7.82s: node 3 restarts
+// By then one carton has been shipped, and another has been started.
+pub const abandoned_midway = "--fruit 10 --crashes 0 --loss 82 --seed 140"
 
-    carton 2-1: size 16, 1 fruit, 236 g
-      #2:236g
-    carton 3-1: size 14, 1 fruit, 265 g
-      #1:265g
-    carton 8-1: size 18, 1 fruit, 222 g
-      #3:222g
-
-    Shipped 3 of 3 fruit in 29.05s. Cartons: 0 full, 3 short. Extra laps: 1.
-
-    """
-  with_tool(() => {
-    expect run_command("--fruit 3 --crashes 1") == CommandResult { stdout: expected }
-
-    write_file("sizes.txt", six_sizes)
-    write_file("crop.txt", "265\n236\n222\n")
-    expect run_command("--sizes sizes.txt --crop crop.txt --crashes 1")
-      == CommandResult { stdout: expected }
-  })
-}
+pub const abandoned_message = "grader: the shift was abandoned after 600s with no progress\n"
 
 test "a shift that can't finish says so, and exits with 1" with scenarios {
   with_tool(() => {
@@ -45,88 +23,6 @@ test "a shift that can't finish says so, and exits with 1" with scenarios {
       stdout: "Shipped 0 of 3 fruit in 600.00s. Cartons: 0 full, 0 short. Extra laps: 255.\n",
       stderr: "grader: the shift was abandoned after 600s with no progress\n",
     }
-  })
-}
-
-// By then one carton has been shipped, and another has been started.
-const abandoned_midway = "--fruit 10 --crashes 0 --loss 82 --seed 140"
-
-const abandoned_message = "grader: the shift was abandoned after 600s with no progress\n"
-
-test "an abandoned shift's report shows a carton that's still in its lane" with scenarios {
-  expected = """
-    57.36s: node 1 leads, with 3 fruit bound for cartons (3 past the gate)
-    81.68s: node 3 leads, with 3 fruit bound for cartons (3 past the gate)
-    83.48s: node 1 leads, with 4 fruit bound for cartons (4 past the gate)
-    124.02s: node 3 leads, with 4 fruit bound for cartons (4 past the gate)
-    134.08s: node 2 leads, with 4 fruit bound for cartons (4 past the gate)
-    138.21s: node 3 leads, with 4 fruit bound for cartons (4 past the gate)
-    151.72s: node 3 leads, with 4 fruit bound for cartons (4 past the gate)
-    257.34s: node 3 leads, with 4 fruit bound for cartons (4 past the gate)
-    262.24s: node 2 leads, with 4 fruit bound for cartons (4 past the gate)
-    283.05s: node 3 leads, with 4 fruit bound for cartons (4 past the gate)
-    331.39s: node 2 leads, with 5 fruit bound for cartons (5 past the gate)
-    344.98s: node 2 leads, with 6 fruit bound for cartons (6 past the gate)
-    350.52s: node 1 leads, with 6 fruit bound for cartons (6 past the gate)
-    360.04s: node 3 leads, with 6 fruit bound for cartons (6 past the gate)
-    368.31s: node 1 leads, with 7 fruit bound for cartons (6 past the gate)
-    380.38s: node 2 leads, with 7 fruit bound for cartons (7 past the gate)
-    448.80s: node 3 leads, with 9 fruit bound for cartons (9 past the gate)
-    471.27s: node 3 leads, with 9 fruit bound for cartons (9 past the gate)
-    475.81s: node 2 leads, with 9 fruit bound for cartons (9 past the gate)
-    479.37s: node 2 leads, with 9 fruit bound for cartons (9 past the gate)
-    520.39s: node 3 leads, with 8 fruit bound for cartons (8 past the gate)
-    537.14s: node 3 leads, with 8 fruit bound for cartons (8 past the gate)
-    543.20s: node 1 leads, with 8 fruit bound for cartons (8 past the gate)
-    640.01s: node 3 leads, with 8 fruit bound for cartons (8 past the gate)
-    643.06s: node 1 leads, with 8 fruit bound for cartons (8 past the gate)
-    646.21s: node 1 leads, with 8 fruit bound for cartons (8 past the gate)
-    651.80s: node 1 leads, with 8 fruit bound for cartons (8 past the gate)
-    654.08s: node 3 leads, with 8 fruit bound for cartons (8 past the gate)
-    667.68s: node 3 leads, with 8 fruit bound for cartons (8 past the gate)
-    668.97s: node 3 leads, with 8 fruit bound for cartons (8 past the gate)
-    679.07s: node 3 leads, with 8 fruit bound for cartons (8 past the gate)
-    684.56s: node 1 leads, with 8 fruit bound for cartons (7 past the gate)
-    690.57s: node 1 leads, with 8 fruit bound for cartons (8 past the gate)
-    698.62s: node 3 leads, with 8 fruit bound for cartons (7 past the gate)
-    749.03s: node 2 leads, with 8 fruit bound for cartons (8 past the gate)
-    765.55s: node 3 leads, with 8 fruit bound for cartons (8 past the gate)
-    775.16s: node 3 leads, with 8 fruit bound for cartons (8 past the gate)
-    779.62s: node 2 leads, with 8 fruit bound for cartons (8 past the gate)
-    907.91s: node 2 leads, with 8 fruit bound for cartons (8 past the gate)
-    941.56s: node 2 leads, with 8 fruit bound for cartons (8 past the gate)
-    980.54s: node 1 leads, with 8 fruit bound for cartons (8 past the gate)
-    996.39s: node 1 leads, with 8 fruit bound for cartons (8 past the gate)
-    1065.75s: node 3 leads, with 8 fruit bound for cartons (8 past the gate)
-    1187.82s: node 3 leads, with 8 fruit bound for cartons (8 past the gate)
-    1201.51s: node 1 leads, with 8 fruit bound for cartons (7 past the gate)
-    1243.97s: node 1 leads, with 8 fruit bound for cartons (8 past the gate)
-    1268.29s: node 3 leads, with 8 fruit bound for cartons (8 past the gate)
-    1273.36s: node 1 leads, with 8 fruit bound for cartons (8 past the gate)
-    1290.54s: node 1 leads, with 8 fruit bound for cartons (8 past the gate)
-    1299.59s: node 1 leads, with 8 fruit bound for cartons (8 past the gate)
-    1309.15s: node 2 leads, with 8 fruit bound for cartons (8 past the gate)
-    1310.08s: node 3 leads, with 8 fruit bound for cartons (8 past the gate)
-    1314.19s: node 3 leads, with 8 fruit bound for cartons (8 past the gate)
-    1315.09s: node 1 leads, with 8 fruit bound for cartons (8 past the gate)
-    1349.77s: node 3 leads, with 8 fruit bound for cartons (8 past the gate)
-    1402.94s: node 1 leads, with 8 fruit bound for cartons (8 past the gate)
-    1441.42s: node 3 leads, with 8 fruit bound for cartons (8 past the gate)
-    1484.17s: node 1 leads, with 8 fruit bound for cartons (8 past the gate)
-    1487.53s: node 2 leads, with 8 fruit bound for cartons (8 past the gate)
-    1553.43s: node 1 leads, with 8 fruit bound for cartons (8 past the gate)
-
-    carton 6-1: size 18, 1 fruit, 219 g
-      #10:219g
-    still in its lane: carton 1-1: size 24, 1 fruit, 164 g
-      #7:164g
-
-    Shipped 1 of 10 fruit in 1557.10s. Cartons: 0 full, 1 short. Extra laps: 1910.
-
-    """
-  with_tool(() => {
-    expect run_command(abandoned_midway)
-      == CommandResult { exit_code: 1, stdout: expected, stderr: abandoned_message }
   })
 }
 
@@ -210,53 +106,6 @@ test "the exit code says whether the report shows all of the work done" (
   })
 }
 
-test "rejects are listed after the cartons, and counted in the summary" with scenarios {
-  with_tool(() => {
-    write_file("sizes.txt", "1 230 259\n")
-    ended = run_command("--fruit 3 --crashes 0 --loss 0 --sizes sizes.txt")
-    expected = """
-      0.56s: node 3 leads, with 0 fruit bound for cartons (0 past the gate)
-
-      carton 3-1: size 1, 1 fruit, 236 g
-        #2:236g
-      rejected: 2 fruit, 487 g
-        #1:265g #3:222g
-
-      Shipped 1 of 3 fruit in 6.50s. Cartons: 1 full, 0 short. Extra laps: 0. Rejected: 2.
-
-      """
-    expect ended == CommandResult { stdout: expected }
-  })
-}
-
-test "a report has its own sizes, crop and rejects, through a crash and a fill time"
-    with scenarios {
-  expected = """
-    0.50s: node 1 leads, with 0 fruit bound for cartons (0 past the gate)
-    2.30s: node 1 crashes
-    2.82s: node 3 leads, with 2 fruit bound for cartons (0 past the gate)
-    6.05s: node 1 restarts
-
-    carton 5-1: size 3, 3 fruit, 660 g
-      #2:210g #5:220g #7:230g
-    carton 6-1: size 2, 2 fruit, 530 g
-      #1:260g #4:270g
-    carton 7-1: size 2, 1 fruit, 280 g
-      #6:280g
-    rejected: 2 fruit, 251 g
-      #3:120g #8:131g
-
-    Shipped 6 of 8 fruit in 73.05s. Cartons: 2 full, 1 short. Extra laps: 4. Rejected: 2.
-
-    """
-  with_tool(() => {
-    write_file("sizes.txt", "3 200 249\n2 250 299\n")
-    write_file("crop.txt", "260\n210\n120\n270\n220\n280\n230\n131\n")
-    expect run_command("--sizes sizes.txt --crop crop.txt --crashes 1 --fill-time 60")
-      == CommandResult { stdout: expected }
-  })
-}
-
 test "a wrong sizes file exits with 2, and names its first wrong line" with scenarios {
   with_tool(() => {
     write_file("sizes.txt", "48 213 269\n# the small ones\n70 135 176\n60 177 213\n84 x 134\n")
@@ -315,121 +164,6 @@ test "files that spell out the usual sizes and the drawn crop change nothing" (
     expect usual.exit_code == 0
     expect run_command("{options} --crop crop.txt") == usual
     expect run_command("{options} --crop crop.txt --sizes sizes.txt") == usual
-  })
-}
-
-test "the totals have a line for each size, by rising count" with scenarios {
-  expected = """
-    size 12: 41 fruit, 13048 g, 3 full, 1 short
-    size 14: 73 fruit, 20141 g, 5 full, 1 short
-    size 16: 73 fruit, 17743 g, 4 full, 1 short
-    size 18: 50 fruit, 10880 g, 2 full, 1 short
-    size 20: 25 fruit, 4862 g, 1 full, 1 short
-    size 24: 38 fruit, 6214 g, 1 full, 1 short
-    rejected: 0 fruit, 0 g
-    left over: 0 fruit, 0 g
-
-    """
-  expect_report("--seed 157 --totals", expected)
-}
-
-test "the totals follow the sizes' edges and gaps, and show a size with no fruit" with scenarios {
-  expected = """
-    size 2: 3 fruit, 950 g, 1 full, 1 short
-    size 4: 5 fruit, 1124 g, 1 full, 1 short
-    size 48: 2 fruit, 339 g, 0 full, 1 short
-    size 60: 0 fruit, 0 g, 0 full, 0 short
-    rejected: 6 fruit, 66475 g
-    left over: 0 fruit, 0 g
-
-    """
-  with_tool(() => {
-    write_file(
-      "sizes.txt",
-      "# count, lightest, heaviest\r\n4 200 249\r\n\r\n  48\t150  189 \r\n2 250 400\r\n60 500 500",
-    )
-    write_file(
-      "crop.txt",
-      "# block 7\n149\n150\n189\n190\n199\n200\n249\n250\n\n400\n401\n225\n225\n225\n300\n1\n65535\n",
-    )
-    expect run_command("--sizes sizes.txt --crop crop.txt --crashes 0 --loss 0 --totals")
-      == CommandResult { stdout: expected }
-  })
-}
-
-test "cartons of one fruit are totaled through every kind of fault" with scenarios {
-  expected = """
-    size 1: 19 fruit, 5625 g, 19 full, 0 short
-    rejected: 21 fruit, 4360 g
-    left over: 0 fruit, 0 g
-
-    """
-  with_tool(() => {
-    write_file("gift.txt", "1 250 65535\n")
-    faults = "--crashes 6 --partitions 2 --blackouts 1 --loss 20"
-    expect run_command("--fruit 40 --nodes 5 {faults} --seed 7 --sizes gift.txt --totals")
-      == CommandResult { stdout: expected }
-  })
-}
-
-test "rejects and two sizes share a belt with one lane" with scenarios {
-  expected = """
-    size 2: 5 fruit, 1399 g, 2 full, 1 short
-    size 3: 4 fruit, 900 g, 1 full, 1 short
-    rejected: 2 fruit, 251 g
-    left over: 0 fruit, 0 g
-
-    """
-  with_tool(() => {
-    write_file("sizes.txt", "3 200 249\n2 250 299\n")
-    write_file("crop.txt", "260\n210\n120\n270\n220\n280\n230\n131\n290\n240\n299\n")
-    expect run_command("--sizes sizes.txt --crop crop.txt --lanes 1 --crashes 0 --loss 0 --totals")
-      == CommandResult { stdout: expected }
-  })
-}
-
-test "an abandoned shift's totals have the crop left over, and it exits with 1" with scenarios {
-  with_tool(() => {
-    write_file("sizes.txt", "48 213 269\n")
-    write_file("crop.txt", "240\n100\n250\n")
-    expect run_command("--sizes sizes.txt --crop crop.txt --loss 100 --totals") == CommandResult {
-      exit_code: 1,
-      stdout: "size 48: 0 fruit, 0 g, 0 full, 0 short\nrejected: 0 fruit, 0 g\nleft over: 3 fruit, 590 g\n",
-      stderr: "grader: the shift was abandoned after 600s with no progress\n",
-    }
-  })
-}
-
-test "a carton that's still in its lane is left over, and isn't counted by size" with scenarios {
-  expected = """
-    size 12: 0 fruit, 0 g, 0 full, 0 short
-    size 14: 0 fruit, 0 g, 0 full, 0 short
-    size 16: 0 fruit, 0 g, 0 full, 0 short
-    size 18: 1 fruit, 219 g, 0 full, 1 short
-    size 20: 0 fruit, 0 g, 0 full, 0 short
-    size 24: 0 fruit, 0 g, 0 full, 0 short
-    rejected: 0 fruit, 0 g
-    left over: 9 fruit, 1927 g
-
-    """
-  with_tool(() => {
-    expect run_command("{abandoned_midway} --totals")
-      == CommandResult { exit_code: 1, stdout: expected, stderr: abandoned_message }
-  })
-}
-
-test "an empty crop has totals of nothing" with scenarios {
-  expected = """
-    size 3: 0 fruit, 0 g, 0 full, 0 short
-    rejected: 0 fruit, 0 g
-    left over: 0 fruit, 0 g
-
-    """
-  with_tool(() => {
-    write_file("sizes.txt", "3 200 249\n")
-    write_file("crop.txt", "# nothing picked\n\n")
-    expect run_command("--sizes sizes.txt --crop crop.txt --totals")
-      == CommandResult { stdout: expected }
   })
 }
 

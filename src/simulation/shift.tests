@@ -1,9 +1,7 @@
 import ../input { parse_sizes }
-import ../packing { Fruit }
 import ../replica { Term }
-import ../totals { Totals }
 
-type Few = Int where 0 <= it <= 6
+pub type Few = Int where 0 <= it <= 6
 
 // What a test draws for a shift. Each number is only a step on a scale, which `plan` spells out.
 data Draw {
@@ -50,6 +48,14 @@ pub fn with_a_spill() -> Shift {
   shift.machine.obey(:eject(Label { lane: 1, number: 1 }))
   shift.finish()
   shift
+}
+
+// Runs a shift to its end, and looks at the machine after each run of this many steps.
+pub fn look_every(steps: Size, edit shift: Shift, look: fn(Machine)) {
+  while not shift.is_over() {
+    for _ in 0..steps { shift.step() }
+    look(shift.machine)
+  }
 }
 
 // When each fruit was given its carton and when it really landed, and when each carton left.
@@ -302,29 +308,5 @@ test "whatever fails, just the fruit that fits no size is rejected, and the rest
     count = count_for[carton.fruit[0].grams]
     expect carton.fruit.size <= count
     expect carton.fruit.all(fruit => count_for.get(fruit.grams) == count)
-  }
-}
-
-// A shift may be abandoned at any moment, with fruit in the hopper, on the belt and in the lanes.
-test "the totals count each fruit once all through a shift, and only shipped cartons by size" (
-  seed: u64,
-  lanes: Few,
-  crashes: Few,
-) {
-  sizes = parse_sizes("5 250 300\n2 180 239")
-  var shift = Shift(Plan { fruit: 50, lanes: 1 + lanes, crashes: u16(crashes), seed }, sizes)
-  crop = List.filled_by(50, at => Fruit { id: at + 1, grams: shift.machine.crop[at] })
-  while not shift.is_over() {
-    for _ in 0..50 { shift.step() }
-    totals = Totals(shift.machine, sizes)
-    counted = totals.sizes.flat_map(size => size.fruit) + totals.rejected + totals.left_over
-    expect counted.sorted_by(fruit => fruit.id) == crop
-    expect totals.rejected == shift.machine.rejected
-    for at, count in [2, 5] {
-      cartons = shift.machine.shipped.filter(it => (it.fruit[0].grams < 250) == (count == 2))
-      expect totals.sizes[at].fruit == cartons.flat_map(carton => carton.fruit)
-      expect totals.sizes[at].full == cartons.count(carton => carton.fruit.size == count)
-      expect totals.sizes[at].short == cartons.count(carton => carton.fruit.size < count)
-    }
   }
 }
