@@ -1,7 +1,7 @@
 // The rules that each node follows. The leader turns readings and timers into choices, every node
 // replays those that are committed, and the leader drives the machine from the replayed state
 // alone.
-part controller_terms
+part controller_terms, timers
 
 import random
 import ./belt { Outlet, Position, distance_to_gate }
@@ -15,13 +15,9 @@ import ./signals { Command, Gate, Reading }
 const heartbeat = 100ms
 const min_election_timeout = 400ms
 const election_spread_ms_per_node = 100
-const idle_timeout = 15s
 
 // A gate's command is sent at each of this many cups before it's due, in case some are lost.
 const gate_notice = 4
-
-// When a carton's time is up, and the latest term in which this node logged that.
-data FillTimer { due: Duration, logged_in: Term? = none }
 
 // Times are read from the node's own clock, and are never compared with another node's.
 pub type Controller {
@@ -32,17 +28,15 @@ pub type Controller {
   position: Position = 0,
   election_at: Duration = 0s,
   send_at: Duration = 0s,
-  idle_at: Map<Label, Duration> = Map(),
-  fill_timers: Map<Label, FillTimer> = Map(),
+  timers: Map<Label, Timer> = Map(),
 }
   // Only committed choices are replayed, and each drop comes from one of them.
   claim @grader.applied <= @replica.committed and drops_are_logged(@grader, @replica.log)
   // The grader's state depends on its setup and those choices, and on nothing else.
   claim identical(replayed(@grader.setup, @replica.log, @grader.applied), @grader)
-  // With a fill time, a carton has a timer from its first landing until it closes or its time is
-  // up.
-  claim times_started_cartons(@fill_timers, @grader)
-  // A timer is set for the whole fill time, and no later landing or takeover moves it.
+  // A carton has a timer from its first landing until it closes or its fill time is up.
+  claim times_started_cartons(@timers, @grader)
+  // With a fill time, a timer is set for all of it, and no later landing or takeover moves it.
   claim every method { @keeps_timers(old self) }
 
 // Starts a node from what's on its disk, and rebuilds the rest by replaying the log.
@@ -69,7 +63,7 @@ pub fn Controller.tick(edit self, now: Duration) -> List<Message> {
   @now = now
   if @replica.is_leader() {
     @put_off_election()
-    if @grader.setup.fill_time is none { @run_idle_timers() } else { @run_fill_timers() }
+    @run_timers()
   } else if now >= @election_at {
     @stand()
   }
@@ -203,43 +197,6 @@ fn Controller.choose_once(edit self, choice: Choice) {
   }
 }
 
-fn Controller.run_idle_timers(edit self) {
-  proved require @grader.setup.fill_time is none
-  claim if (old self).is_caught_up() { @is_caught_up() }
-  claim has_only_proposed(@replica, state_of(old @replica), none)
-
-  expired = @idle_at.filter_map((carton, due) => if due <= @now { carton } else { none })
-  for carton in expired {
-    @idle_at[carton] = @now + idle_timeout
-    @choose(:carton_idle(carton, @grader.landed_in(carton)))
-  }
-}
-
-// The choice is lost if this node is replaced first, so it's logged again in each term that it
-// leads.
-fn Controller.run_fill_timers(edit self) {
-  claim if (old self).is_caught_up() { @is_caught_up() }
-  claim has_only_proposed(@replica, state_of(old @replica), none)
-
-  claim every carton, timer in old @fill_timers {
-    if timer.due <= @now and timer.logged_in != @replica.term {
-      is_logged(@replica.log, :carton_expired(carton))
-    }
-  }
-
-  expired = @fill_timers.filter_map((carton, timer) => {
-    if timer.due <= @now and timer.logged_in != @replica.term { carton } else { none }
-  })
-
-  for at, carton in expired {
-    invariant @keeps_timers(old self)
-    invariant every earlier in expired[..at] { is_logged(@replica.log, :carton_expired(earlier)) }
-
-    @fill_timers[carton].logged_in = @replica.term
-    @choose(:carton_expired(carton))
-  }
-}
-
 fn Controller.put_off_election(edit self) {
   spread = @rng.below(election_spread_ms_per_node * @replica.nodes)
   @election_at = @now + min_election_timeout + Duration.from_ms(spread)
@@ -284,11 +241,7 @@ fn Controller.replay_next(edit self) {
 
   // Followers keep these timers too, so that they're already running after a takeover.
   if choice is :landed(id) and @grader.riders.get(id) is some(rider) {
-    if @grader.setup.fill_time is some(time) {
-      _ = @fill_timers.get_or_insert(rider.carton, FillTimer { due: @now + time })
-    } else {
-      @idle_at[rider.carton] = @now + idle_timeout
-    }
+    time_landing(edit @timers, rider.carton, @grader.setup, @now)
   }
 
   at_stake = @grader.carton_at_stake(choice)
@@ -300,7 +253,6 @@ fn Controller.replay_next(edit self) {
   }
 
   if at_stake is some(carton) and not @grader.packing.has_time_left(carton) {
-    @idle_at.swap_remove(carton)
-    @fill_timers.swap_remove(carton)
+    @timers.swap_remove(carton)
   }
 }

@@ -125,12 +125,9 @@ spec fn has_landing(grader: Grader, carton: Label) -> Bool {
   any id, label in grader.packing.assigned { label == carton and not grader.riders.has(id) }
 }
 
-spec fn times_started_cartons(timers: Map<Label, FillTimer>, grader: Grader) -> Bool {
+spec fn times_started_cartons(timers: Map<Label, Timer>, grader: Grader) -> Bool {
   every carton: Label {
-    timers.has(carton)
-      == (grader.setup.fill_time is not none
-        and grader.packing.has_time_left(carton)
-        and has_landing(grader, carton))
+    timers.has(carton) == (grader.packing.has_time_left(carton) and has_landing(grader, carton))
   }
 }
 
@@ -138,18 +135,19 @@ spec fn is_out_of_time(grader: Grader, carton: Label) -> Bool {
   grader.packing.cartons.has(carton) and not grader.packing.has_time_left(carton)
 }
 
-// Each timer is due when it was, or else is new, and due a whole fill time from now.
+// With a fill time, each timer is due when it was, or else is new, and due that long from now. A
+// timer only goes once its carton is out of time, and that carton never gets more time.
 spec fn Controller.keeps_timers(self, was: Controller) -> Bool {
-  (every carton, timer in @fill_timers {
-    if was.fill_timers.get(carton) is some(earlier) {
-      timer.due == earlier.due
-    } else {
-      @grader.setup.fill_time is some(time) and timer.due == @now + time
+  (if @grader.setup.fill_time is some(time) {
+    every carton, timer in @timers {
+      if was.timers.get(carton) is some(earlier) {
+        timer.due == earlier.due
+      } else {
+        timer.due == @now + time
+      }
     }
   })
-    and (every carton, _ in was.fill_timers {
-      @fill_timers.has(carton) or is_out_of_time(@grader, carton)
-    })
+    and (every carton, _ in was.timers { @timers.has(carton) or is_out_of_time(@grader, carton) })
     and every carton: Label {
       not is_out_of_time(was.grader, carton) or is_out_of_time(@grader, carton)
     }
@@ -160,7 +158,9 @@ spec fn Controller.is_timely(self, choice: Choice) -> Bool {
   match choice {
     :carton_idle(_, _) => @grader.setup.fill_time is none
     :carton_expired(carton) => is_out_of_time(@grader, carton)
-      or (@fill_timers.get(carton) is some(timer) and timer.due <= @now)
+      or (@grader.setup.fill_time is not none
+        and @timers.get(carton) is some(timer)
+        and timer.due <= @now)
     :weighed(_) | :landed(_) | :carton_ready(_) | :took_over(_, _) => true
   }
 }

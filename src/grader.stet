@@ -237,7 +237,7 @@ pub fn Grader.carton_at_stake(self, choice: Choice) -> Label? {
 }
 
 // Whether this carton has been started, and has no more fruit on the way to it.
-pub fn Grader.is_waiting(self, label: Label) -> Bool {
+pub fn Grader.has_all_landed(self, label: Label) -> Bool {
   carton = @packing.cartons.get(label) else return false
   not carton.fruit.is_empty() and not @riders.any((_, rider) => rider.carton == label)
 }
@@ -274,20 +274,22 @@ fn Grader.drop_at(self, outlet: Outlet, weighing: Weighing) -> Drop {
 
 fn Grader.land(edit self, id: FruitId) {
   rider = @riders.swap_remove(id) else return
-  if not @packing.cartons[rider.carton].takes_more() and @is_waiting(rider.carton) {
+  if not @packing.cartons[rider.carton].takes_more() and @has_all_landed(rider.carton) {
     @packing.close(rider.carton)
   }
 }
 
 // A fruit keeps its carton, so one that has fruit on the way is closed by the last landing instead.
 fn Grader.expire(edit self, label: Label) {
-  if @is_waiting(label) { @packing.close(label) } else { @packing.expire(label) }
+  if @has_all_landed(label) { @packing.close(label) } else { @packing.expire(label) }
 }
 
 // A landing only resets the timer once it's committed, so a timer can run out with a later landing
 // ahead of it in the log. That timer is out of date.
 fn Grader.close_if_idle(edit self, label: Label, landed: Size) {
-  if @is_waiting(label) and @packing.cartons[label].fruit.size == landed { @packing.close(label) }
+  if @has_all_landed(label) and @packing.cartons[label].fruit.size == landed {
+    @packing.close(label)
+  }
 }
 
 // A successor can't tell whether a fruit that has passed its gate was tipped, so the fruit keeps
