@@ -93,54 +93,6 @@ test "a restarted node rebuilds its state from its own disk" {
   expect not restarted.replica.is_leader()
 }
 
-test "an idle carton is ejected once a majority has stored the timer's choice" {
-  var nodes = cluster_with_fruit()
-  talk(edit nodes, 0, 1)
-  _ = nodes[0].sense(:lane(carton, [1]))
-  talk(edit nodes, 0, 1)
-  talk(edit nodes, 0, 1, 14s)
-  expect nodes[0].sense(:lane(carton, [1])) == []
-  _ = nodes[0].tick(nodes[0].now + 1s)
-  expect nodes[0].sense(:lane(carton, [1])) == []
-  talk(edit nodes, 0, 1)
-  expect nodes[0].sense(:lane(carton, [1])) == [:eject(carton)]
-}
-
-test "a timer that runs out just after a landing doesn't close the carton" {
-  var nodes = cluster_with_fruit()
-  talk(edit nodes, 0, 1)
-  _ = nodes[0].sense(:lane(carton, [1]))
-  _ = nodes[0].sense(weighed(2, 200))
-  talk(edit nodes, 0, 1)
-  talk(edit nodes, 0, 1, 14s)
-
-  // The second landing is logged, but isn't committed when the first one's timer runs out.
-  _ = nodes[0].sense(:lane(carton, [1, 2]))
-  talk(edit nodes, 0, 1, 1s)
-  talk(edit nodes, 0, 1, 14s)
-  expect nodes[0].sense(:lane(carton, [1, 2])) == []
-  talk(edit nodes, 0, 1, 1s)
-  expect nodes[0].sense(:lane(carton, [1, 2])) == [:eject(carton)]
-}
-
-test "a successor's overdue timer doesn't close a carton that has just had a landing" {
-  var nodes = cluster_with_fruit()
-  talk(edit nodes, 0, 1)
-  _ = nodes[0].sense(:lane(carton, [1]))
-  _ = nodes[0].sense(weighed(2, 200))
-  for _ in 0..2 { talk(edit nodes, 0, 1) }
-
-  // Node 1 stores the second landing, and takes over before it learns that it's committed.
-  _ = nodes[0].sense(:lane(carton, [1, 2]))
-  talk(edit nodes, 0, 1)
-  talk(edit nodes, 1, 2, 15s)
-  for _ in 0..3 { talk(edit nodes, 1, 2) }
-  expect nodes[1].grader.riders.is_empty()
-  expect nodes[1].sense(:lane(carton, [1, 2])) == []
-  talk(edit nodes, 1, 2, 15s)
-  expect nodes[1].sense(:lane(carton, [1, 2])) == [:eject(carton)]
-}
-
 test "the bin's gate waits for a majority too, and a successor fires it" {
   to_bin: Command = :fire(Gate { outlet: 2, position: 116, choice: 2 })
   var nodes = cluster_with_fruit(grams: 401)
@@ -151,61 +103,4 @@ test "the bin's gate waits for a majority too, and a successor fires it" {
   for _ in 0..2 { talk(edit nodes, 1, 2) }
   expect nodes[1].sense(:belt_at(115)) == [to_bin]
   expect nodes[1].sense(:belt_at(116)) == []
-}
-
-// Nodes 0 and 1 have just replayed the first landing in a carton that has a minute to fill.
-fn cluster_with_landing() -> List<Controller> {
-  var nodes = cluster_with_fruit(fill_time: 1m)
-  talk(edit nodes, 0, 1, 5m)  // No time is counted while the fruit is on its way.
-  _ = nodes[0].sense(:lane(carton, [1]))
-  for _ in 0..2 { talk(edit nodes, 0, 1) }
-  nodes
-}
-
-// Lets one node talk to another until this time, and returns whether it then ejects the carton.
-fn ejects_at(edit nodes: List<Controller>, from: NodeId, to: NodeId, time: Duration) -> Bool {
-  talk(edit nodes, from, to, time - nodes[from].now)
-  nodes[from].sense(:lane(carton, [])) == [:eject(carton)]
-}
-
-test "a carton stays for its fill time, whether or not more fruit lands in it" {
-  var nodes = cluster_with_landing()
-  due = nodes[0].now - heartbeat + 1m
-  if each(false, true) {
-    _ = nodes[0].sense(weighed(2, 200))
-    talk(edit nodes, 0, 1, 50s)
-    _ = nodes[0].sense(:lane(carton, [1, 2]))
-    talk(edit nodes, 0, 1)
-  }
-
-  expect not ejects_at(edit nodes, 0, 1, due - 1ms)
-  expect ejects_at(edit nodes, 0, 1, due)
-}
-
-test "a successor carries on with the time that has run, unless it has restarted" {
-  var nodes = cluster_with_landing()
-  var due = nodes[1].now + 1m
-  if each(false, true) {
-    nodes[1] = Controller.boot(nodes[1].grader.setup, nodes[1].replica, random.new(1), due - 50s)
-    due += 10s
-  }
-
-  talk(edit nodes, 1, 2, 40s)
-  for _ in 0..2 { talk(edit nodes, 1, 2) }
-  expect not ejects_at(edit nodes, 1, 2, due - 1ms)
-  expect ejects_at(edit nodes, 1, 2, due)
-}
-
-test "a leader logs that the time is up once, and at once if it leads again after losing that" {
-  var nodes = cluster_with_landing()
-  for _ in 0..3 { _ = nodes[0].tick(nodes[0].now + 1m) }
-  expect nodes[0].replica.log.count(entry => entry.choice == :carton_expired(carton)) == 1
-  expect nodes[0].sense(:lane(carton, [1])) == []
-
-  talk(edit nodes, 1, 2, timeout)
-  for _ in 0..2 { talk(edit nodes, 1, 0) }
-  expect not nodes[0].replica.log.any(entry => entry.choice == :carton_expired(carton))
-
-  talk(edit nodes, 0, 1, timeout)
-  expect ejects_at(edit nodes, 0, 1, nodes[0].now + heartbeat)
 }

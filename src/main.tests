@@ -9,6 +9,18 @@ pub fn expect_report(options: Str, expected: Str) {
   })
 }
 
+// Totals a crop of these weights, with `gap` rejects of 100 g between each and the next.
+pub fn expect_totals(sizes: Str, weights: [Int], gap: Size, options: Str, expected: Str) {
+  rejects = gap * (weights.size - 1)
+  rest = "rejected: {rejects} fruit, {100 * rejects} g\nleft over: 0 fruit, 0 g\n"
+  with_tool(() => {
+    write_file("sizes.txt", sizes)
+    write_file("crop.txt", weights.map(grams => "{grams}\n").join("100\n".repeat(gap)))
+    expect run_command("--sizes sizes.txt --crop crop.txt {options} --totals")
+      == CommandResult { stdout: expected + rest }
+  })
+}
+
 pub const six_sizes = "12 300 65535\n14 260 299\n16 230 259\n18 205 229\n20 185 204\n24 1 184\n"
 
 // By then one carton has been shipped, and another has been started.
@@ -64,15 +76,6 @@ test "a shift that breaks a rule is still reported, and exits with 4" with scena
       stdout: expected,
       stderr: "grader: a rule was broken: fruit #1 was tipped into a lane with no carton\n",
     }
-  })
-}
-
-// Fruit #4 lands at 19.6s, on its second lap, and #1 comes around within 15 seconds of that.
-test "a carton that has just had a landing stays for the next fruit of its size" with scenarios {
-  with_tool(() => {
-    report = run_command("--fruit 10 --lanes 40 --loss 10 --crashes 0 --seed 1171").stdout
-    expect report.lines().filter(line => line.contains("size 16"))
-      == ["carton 1-1: size 16, 5 fruit, 1227 g"]
   })
 }
 
@@ -195,56 +198,6 @@ test "a fill time is a whole number of seconds from 1 to 540, and --help lists i
   })
 }
 
-// Totals a crop of these weights, with `gap` rejects of 100 g between each and the next.
-fn expect_totals(sizes: Str, weights: [Int], gap: Size, options: Str, expected: Str) {
-  rejects = gap * (weights.size - 1)
-  rest = "rejected: {rejects} fruit, {100 * rejects} g\nleft over: 0 fruit, 0 g\n"
-  with_tool(() => {
-    write_file("sizes.txt", sizes)
-    write_file("crop.txt", weights.map(grams => "{grams}\n").join("100\n".repeat(gap)))
-    expect run_command("--sizes sizes.txt --crop crop.txt {options} --totals")
-      == CommandResult { stdout: expected + rest }
-  })
-}
-
-const calm = "--lanes 2 --crashes 0 --loss 0"
-
-test "a fill time takes the place of the 15 seconds" with scenarios {
-  (option, cartons) = each(("", "0 full, 3 short"), (" --fill-time 90", "1 full, 0 short"))
-  expected = "size 3: 3 fruit, 660 g, {cartons}\n"
-  expect_totals("3 200 249\n", [210, 220, 230], 175, calm + option, expected)
-}
-
-test "a fill time may be shorter than the 15 seconds" with scenarios {
-  expected = "size 3: 3 fruit, 660 g, 0 full, 3 short\n"
-  expect_totals("3 200 249\n", [210, 220, 230], 77, "{calm} --fill-time 1", expected)
-}
-
-test "a trickle of fruit doesn't keep a carton past its fill time" with scenarios {
-  expected = "size 5: 5 fruit, 1145 g, 0 full, 3 short\n"
-  expect_totals("5 200 249\n", [210, 220, 230, 240, 245], 140, "{calm} --fill-time 31", expected)
-}
-
-test "cartons keep their fill time through every kind of fault" with scenarios {
-  expect_totals(
-    "3 200 249\n2 250 299\n",
-    [210, 260, 220, 270, 230, 280],
-    90,
-    "--nodes 5 --crashes 12 --partitions 3 --blackouts 2 --loss 10 --fill-time 300",
-    "size 2: 3 fruit, 810 g, 1 full, 1 short\nsize 3: 3 fruit, 660 g, 1 full, 0 short\n",
-  )
-}
-
-test "a fruit can wait out the longest fill time for the only lane" with scenarios {
-  expect_totals(
-    "3 200 249\n2 250 299\n",
-    [210, 260],
-    0,
-    "--lanes 1 --crashes 0 --fill-time 540",
-    "size 2: 1 fruit, 260 g, 0 full, 1 short\nsize 3: 1 fruit, 210 g, 0 full, 1 short\n",
-  )
-}
-
 // Each leader is cut off as soon as it's elected, so nothing is committed until the faults stop.
 test "two nodes ship everything after a run of partitions" with scenarios {
   faults = each("--partitions 20 --loss 30", "--crashes 0 --partitions 600 --loss 0")
@@ -346,18 +299,4 @@ test "the sizes and the crop can't have the same name" with scenarios {
       stderr: "grader: --sizes and --crop can't name the same file (see --help)\n",
     }
   })
-}
-
-// Each blackout has all nine nodes replay the log, with 200 cartons being timed.
-test "200 sizes are filled side by side, through blackouts" with scenarios {
-  set_time_limit(120s)
-  var sizes = "", expected = ""
-  for count in 56..=255 {
-    grams = count + 45
-    sizes.add("{count} {grams} {grams}\n")
-    expected.add("size {count}: 8 fruit, {8 * grams} g, 0 full, 1 short\n")
-  }
-
-  options = "--lanes 255 --nodes 9 --crashes 0 --blackouts 20 --fill-time 540"
-  expect_totals(sizes, List.filled_by(1600, at => 101 + at % 200), 0, options, expected)
 }

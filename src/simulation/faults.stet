@@ -1,7 +1,7 @@
 // What goes wrong during a shift, when, and to which node.
 part of shift
 
-type Fault =
+pub type Fault =
   | leader_crash
   | any_crash  // A node that's picked at random, which may be the leader.
   | partition  // The leader is cut off from its peers, but can still work the gates.

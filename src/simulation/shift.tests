@@ -4,7 +4,7 @@ import ../replica { Term }
 pub type Few = Int where 0 <= it <= 6
 
 // What a test draws for a shift. Each number is only a step on a scale, which `plan` spells out.
-data Draw {
+pub data Draw {
   seed: u64,
   nodes: Few,
   lanes: Few,
@@ -14,7 +14,7 @@ data Draw {
   loss: Few,
 }
 
-fn Draw.plan(self, fruit: u32) -> Plan {
+pub fn Draw.plan(self, fruit: u32) -> Plan {
   Plan {
     fruit,
     lanes: 3 + @lanes,
@@ -31,7 +31,7 @@ fn Shift.shipped_ids(self) -> List<Size> {
   @machine.shipped.flat_map(carton => carton.fruit.map(fruit => fruit.id)).sorted()
 }
 
-fn expect_all_shipped(shift: Shift) {
+pub fn expect_all_shipped(shift: Shift) {
   expect shift.is_complete() and shift.is_settled() and shift.violations == []
   expect shift.shipped_ids() == List.filled_by(shift.plan.fruit else 300, n => Size(n + 1))
 }
@@ -50,6 +50,14 @@ pub fn with_a_spill() -> Shift {
   shift
 }
 
+pub fn step_until(edit shift: Shift, is_done: fn(Shift) -> Bool) {
+  while not is_done(shift) { shift.step() }
+}
+
+pub fn strike_leader(edit shift: Shift, fault: Fault) {
+  shift.strike(fault, shift.leader() else panic("no leader"))
+}
+
 // Runs a shift to its end, and looks at the machine after each run of this many steps.
 pub fn look_every(steps: Size, edit shift: Shift, look: fn(Machine)) {
   while not shift.is_over() {
@@ -59,29 +67,29 @@ pub fn look_every(steps: Size, edit shift: Shift, look: fn(Machine)) {
 }
 
 // When each fruit was given its carton and when it really landed, and when each carton left.
-data Sightings {
+pub data Sightings {
   assigned_at: Map<FruitId, Duration> = Map(),
   landed_at: Map<FruitId, Duration> = Map(),
   left_at: List<Duration> = [],
 }
 
-fn Shift.watch_to_the_end(edit self) -> Sightings {
+pub fn watch_to_the_end(edit shift: Shift) -> Sightings {
   var seen = Sightings {}
-  while not @is_over() {
-    @step()
-    for node in @nodes {
+  while not shift.is_over() {
+    shift.step()
+    for node in shift.nodes {
       :running(it) = node else continue
-      for id, _ in it.grader.riders { _ = seen.assigned_at.get_or_insert(id, @now) }
+      for id, _ in it.grader.riders { _ = seen.assigned_at.get_or_insert(id, shift.now) }
     }
 
-    for carton in @machine.unshipped() {
-      for fruit in carton.fruit { _ = seen.landed_at.get_or_insert(fruit.id, @now) }
+    for carton in shift.machine.unshipped() {
+      for fruit in carton.fruit { _ = seen.landed_at.get_or_insert(fruit.id, shift.now) }
     }
 
-    seen.left_at.grow_to(@machine.shipped.size, @now)
+    seen.left_at.grow_to(shift.machine.shipped.size, shift.now)
   }
 
-  @finish()
+  shift.finish()
   seen
 }
 
@@ -115,7 +123,7 @@ test "a successor goes on filling the cartons that a crashed leader started" {
   var shift = Shift(Plan { fruit: 100, crashes: 0 })
   while shift.machine.fed < 50 { shift.step() }
   started = shift.machine.unshipped()
-  shift.strike(each(:leader_crash, :partition, :blackout), shift.leader() else panic("no leader"))
+  strike_leader(edit shift, each(:leader_crash, :partition, :blackout))
   shift.finish()
 
   expect_all_shipped(shift)
@@ -189,82 +197,6 @@ test "whatever fails, a log has each new carton and each landing once" (draw: Dr
   choices = shift.nodes[0].replica().log.map(entry => entry.choice)
   news = choices.filter(choice => choice is :carton_ready(_) | :landed(_))
   expect news.size == Set.of(news).size
-}
-
-// This watches the real cartons. The loss is heavy, so that fruit goes around for longer than the
-// idle timer runs, and landings are slow to be committed.
-test "whatever fails, a short carton only leaves 15 seconds or more after its last landing" (
-  draw: Draw,
-) {
-  var shift = Shift(Plan {
-    ..draw.plan(fruit: 40),
-    lanes: 10 + 5 * draw.lanes,
-    blackouts: 0,
-    loss: 50 - 3 * draw.loss,
-  })
-
-  seen = shift.watch_to_the_end()
-  expect not shift.machine.shipped.is_empty()
-  for at, carton in shift.machine.shipped {
-    last = carton.fruit.last() else panic("an empty carton was shipped")
-    if not carton.is_full(standard) { expect seen.left_at[at] - seen.landed_at[last.id] >= 15s }
-  }
-}
-
-// The times run from less than a fruit's trip to its lane to more than the idle timer's.
-test "whatever fails, a short carton only leaves once its fill time is up" (draw: Draw, time: Few) {
-  fill_time = 1 + time * time
-  var shift = Shift(Plan {
-    ..draw.plan(fruit: 50),
-    lanes: 3 + 2 * draw.lanes,
-    loss: 7 * draw.loss,
-    fill_time,
-  })
-
-  seen = shift.watch_to_the_end()
-  expect_all_shipped(shift)
-  for at, carton in shift.machine.shipped {
-    due = seen.landed_at[carton.fruit[0].id] + Duration.from_seconds(fill_time)
-    if not carton.is_full(standard) { expect seen.left_at[at] >= due }
-  }
-}
-
-// Even with no loss, a packet may be held up, and a lane only reports once a second.
-const leeway = 3s
-
-// Each fruit is of one size, so that it keeps coming. The cartons of 255 never fill in time.
-test "with no fault, a carton takes fruit until its time is up, and then leaves" {
-  (fill_time, count) = (each(1, 7, 20), each(12, 255))
-  plan = Plan { fruit: 200, lanes: each(1, 10), crashes: 0, loss: 0, seed: each(1, 2), fill_time }
-  var shift = Shift(plan, parse_sizes("{count} 1 65535"))
-  seen = shift.watch_to_the_end()
-  expect_all_shipped(shift)
-  for at, carton in shift.machine.shipped {
-    due = seen.landed_at[carton.fruit[0].id] + Duration.from_seconds(fill_time)
-    assigned_at = carton.fruit.map(fruit => seen.assigned_at[fruit.id]).max() else panic("empty")
-    landed_at = seen.landed_at[carton.fruit[carton.fruit.size - 1].id]
-    done_at = if carton.fruit.size == count { landed_at } else { max(landed_at, due) }
-    expect assigned_at < due + leeway
-    expect done_at <= seen.left_at[at] < done_at + leeway
-
-    // No later carton got a fruit that this one had room and time for.
-    expect carton.fruit.size == count
-      or not seen.assigned_at.any((_, time) => assigned_at < time < due)
-  }
-}
-
-test "a takeover keeps a carton's time, and only a blackout starts it again" {
-  (fault, lost) = each((Fault.leader_crash, 0s), (Fault.partition, 0s), (Fault.blackout, 500s))
-  var shift = Shift(Plan { fruit: 1, lanes: 1, crashes: 0, loss: 0, fill_time: 540 })
-  while shift.machine.unshipped().is_empty() { shift.step() }
-  due = shift.now + 540s
-  while shift.now < due - 40s { shift.step() }
-  shift.strike(fault, shift.leader() else panic("no leader"))
-  seen = shift.watch_to_the_end()
-
-  expect_all_shipped(shift)
-  outage = if fault is :blackout { 6s } else { 0s }
-  expect due + lost <= seen.left_at[0] < due + lost + outage + leeway
 }
 
 test "a reject that misses its gate goes around, and lands on a later lap" {
