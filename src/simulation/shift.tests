@@ -1,4 +1,8 @@
+// Whole shifts. audit.tests, faults.tests and timeline.tests have those parts' own tests, and
+// ../timers.tests has when a carton leaves. They share the helpers here.
+import server/scenarios
 import ../input { parse_sizes }
+import ../main { expect_totals }
 import ../replica { Term }
 
 pub type Few = Int where 0 <= it <= 6
@@ -39,15 +43,6 @@ pub fn expect_all_shipped(shift: Shift) {
 // The term that a node is leading in, if it's running and thinks that it leads.
 fn leading_term(node: Node) -> Term? {
   if node is :running(it) and it.replica.is_leader() { it.replica.term } else { none }
-}
-
-// Takes a carton away, behind the controllers' backs, just before the only fruit drops into it.
-pub fn with_a_spill() -> Shift {
-  var shift = Shift(Plan { fruit: 1, lanes: 1, crashes: 0, loss: 0 })
-  while shift.machine.fed == 0 { shift.step() }
-  shift.machine.obey(:eject(Label { lane: 1, number: 1 }))
-  shift.finish()
-  shift
 }
 
 pub fn step_until(edit shift: Shift, is_done: fn(Shift) -> Bool) {
@@ -93,6 +88,17 @@ pub fn watch_to_the_end(edit shift: Shift) -> Sightings {
   seen
 }
 
+// Takes a carton away, behind the controllers' backs, just before the only fruit drops into it.
+pub fn with_a_spill() -> Shift {
+  var shift = Shift(Plan { fruit: 1, lanes: 1, crashes: 0, loss: 0 })
+  while shift.machine.fed == 0 { shift.step() }
+  shift.machine.obey(:eject(Label { lane: 1, number: 1 }))
+  shift.finish()
+  shift
+}
+
+// Ordinary shifts
+
 test "every fruit is shipped once, with any number of nodes and lanes" {
   expect_all_shipped(run(Plan { fruit: 60, nodes: each(1, 2, 5), lanes: each(1, 10) }))
 }
@@ -108,16 +114,18 @@ test "the same plan gives the same cartons, and another seed gives others" {
   expect run(Plan { fruit: 40, seed: 2 }).machine.shipped != shipped
 }
 
+test "with no faults there's one leader, and no fruit goes around" {
+  shift = run(Plan { fruit: 60, crashes: 0, loss: 0 })
+  expect shift.events.size == 1 and shift.machine.laps == 0
+}
+
 test "with no network the shift is abandoned, and no gate has fired" {
   shift = run(Plan { fruit: 5, loss: 100 })
   expect not shift.is_complete() and shift.now == patience
   expect shift.machine.on_belt() == 5
 }
 
-test "with no faults there's one leader, and no fruit goes around" {
-  shift = run(Plan { fruit: 60, crashes: 0, loss: 0 })
-  expect shift.events.size == 1 and shift.machine.laps == 0
-}
+// Recovering from faults
 
 test "a successor goes on filling the cartons that a crashed leader started" {
   var shift = Shift(Plan { fruit: 100, crashes: 0 })
@@ -189,6 +197,13 @@ test "soon after any run of faults a node takes over, and every fruit is shipped
   expect_all_shipped(shift)
 }
 
+// Each leader is cut off as soon as it's elected, so nothing is committed until the faults stop.
+test "two nodes ship everything after a run of partitions" with scenarios {
+  faults = each("--partitions 20 --loss 30", "--crashes 0 --partitions 600 --loss 0")
+  expected = "size 1: 300 fruit, 63000 g, 300 full, 0 short\n"
+  expect_totals("1 200 249\n", List.filled(300, 210), 0, "--nodes 2 --lanes 255 {faults}", expected)
+}
+
 // So a log grows with the work that there is to do, and not with how often it's heard of.
 test "whatever fails, a log has each new carton and each landing once" (draw: Draw) {
   shift = run(draw.plan(fruit: 30))
@@ -198,6 +213,8 @@ test "whatever fails, a log has each new carton and each landing once" (draw: Dr
   news = choices.filter(choice => choice is :carton_ready(_) | :landed(_))
   expect news.size == Set.of(news).size
 }
+
+// Rejects
 
 test "a reject that misses its gate goes around, and lands on a later lap" {
   var shift = Shift(Plan { fruit: 1, lanes: each(1, 255), crashes: 0 }, parse_sizes("1 1 1"))
