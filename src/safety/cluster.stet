@@ -1,6 +1,11 @@
 // Real replicas, at the mercy of a caller who picks what happens next. Any node may stand, propose,
 // send or restart at any time, and any message that was ever sent may be delivered, again and
 // again or never. So a claim about a Cluster holds for any timers, any network and any crashes.
+//
+// The program doesn't use a Cluster, and the promises to rely on are those in promises.stet. But
+// they're about a Shift, which has one controller's timers and one simulated network. This adds
+// that the replicated log is safe whatever drives it, and it lets cluster.tests try recovery after
+// orders of events that a shift would hardly ever reach.
 import ../grader { Choice }
 import ../replica { Entry, Message, NodeId, Replica }
 import ./link { State, as_follower, is_move, is_truthful, represents, state_of }

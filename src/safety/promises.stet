@@ -1,4 +1,4 @@
-// The spec's promises. The first are about a real shift, with any options and at any moment.
+// The spec's promises. Each is about the real shift, with any options and at any moment.
 import ../belt { distance_to_gate }
 import ../controller { Controller }
 import ../packing { Fruit, FruitId, Label }
@@ -7,7 +7,6 @@ import ../signals { Gate }
 import ../simulation/machine { PackedCarton }
 import ../simulation/shift { Shift }
 import ./cartons
-import ./cluster { Cluster }
 import ./history { disk_of, is_running }
 import ./model
 
@@ -116,6 +115,25 @@ pub proof fn armed_gates_rest_on_a_majority(shift: Shift, gate: Gate) {
   history.furthest_is_with_a_majority(shift.history, shift.machine, shift.nodes)
 }
 
+// The promise above starts once a command has armed its gate. This one adds that the choice is
+// stored before the command is even sent, and that the majority holds the sender's very entry, with
+// its fruit and its term. `Controller.sense` claims `may_fire` of each gate that it sends.
+pub proof fn sent_gates_rest_on_a_majority(
+  shift: Shift,
+  id: NodeId,
+  sender: Controller,
+  gate: Gate,
+) {
+  require is_running(shift.nodes, id, sender), sender.may_fire(gate)
+
+  claim 2 * shift.nodes.count(node => {
+    disk_of(node).log.get(gate.choice) == sender.replica.log[gate.choice]
+  }) > shift.nodes.size
+
+  history.furthest_is_ahead(shift.history, shift.machine, shift.nodes, id, sender)
+  history.furthest_is_with_a_majority(shift.history, shift.machine, shift.nodes)
+}
+
 // Nodes that have replayed as many choices are in identical states.
 pub proof fn running_nodes_match(
   shift: Shift,
@@ -139,39 +157,4 @@ pub proof fn running_nodes_keep_up(shift: Shift, id: NodeId, node: Controller) {
   require is_running(shift.nodes, id, node)
 
   claim node.grader.applied == node.replica.committed
-}
-
-// The rest are about controllers whose replicas belong to one Cluster, which has no timers and no
-// machine.
-spec fn is_node(group: Cluster, id: NodeId, node: Controller) -> Bool {
-  id < group.nodes.size and identical(group.nodes[id], node.replica)
-}
-
-// A gate never fires on a choice that a majority has not stored. `Controller.sense` claims
-// `may_fire` of each gate that it fires.
-pub proof fn gates_rest_on_a_majority(group: Cluster, id: NodeId, node: Controller, gate: Gate) {
-  require is_node(group, id, node), node.may_fire(gate)
-
-  claim 2 * group.nodes.count(other => other.log.get(gate.choice) == node.replica.log[gate.choice])
-    > group.nodes.size
-
-  cluster.committed_is_with_a_majority(group, id)
-}
-
-// Nodes that have replayed as many choices are in identical states, whoever led and whatever
-// failed.
-pub proof fn followers_match(
-  group: Cluster,
-  a_id: NodeId,
-  a: Controller,
-  b_id: NodeId,
-  b: Controller,
-) {
-  require is_node(group, a_id, a), is_node(group, b_id, b), a.grader.applied == b.grader.applied
-  require identical(a.grader.setup, b.grader.setup)
-
-  claim identical(a.grader, b.grader)
-
-  cluster.committed_logs_agree(group, a_id, b_id)
-  controller.same_choices_same_state(a, b)
 }
