@@ -1,5 +1,7 @@
 // The state that every controller rebuilds from the log. It reads no clock and no sensor: all that
 // depends on timing reaches it as a Choice, so the same choices always give the same state.
+part grader_terms
+
 import ./belt { Outlet, Position, Weighing, bin_outlet, distance_to_gate }
 import ./packing { Fruit, FruitId, Label, Lane, Packing }
 import ./sizes { Sizes }
@@ -52,168 +54,39 @@ pub type Grader {
     if carton.class is some(class) { @setup.sizes.classes.has(class) }
   }
 
-// Whether this choice is the weighing that puts this fruit over the outlet's gate at this position.
-pub spec fn calls_for(choice: Choice, id: FruitId, outlet: Outlet, position: Int) -> Bool {
-  choice is :weighed(weighing)
-    and weighing.fruit.id == id
-    and position == weighing.position + distance_to_gate(outlet)
-}
-
-// Whether this choice is the weighing of a fruit that fits no size.
-pub spec fn is_reject(choice: Choice, sizes: Sizes) -> Bool {
-  choice is :weighed(weighing) and sizes.class_of(weighing.fruit.grams) is none
-}
-
-// Whether the fruit is set to drop into its carton, at the moment that this weighing calls for.
-pub spec fn Grader.will_drop(self, weighing: Weighing) -> Bool {
-  @riders.get(weighing.fruit.id) is some(rider)
-    and rider.drop is some(drop)
-    and drop.position == weighing.position + distance_to_gate(rider.carton.lane)
-}
-
-// Whether the fruit has come around for its carton, or is new and there's room for it.
-pub spec fn Grader.can_place(self, fruit: Fruit) -> Bool {
-  @riders.has(fruit.id)
-    or (not @packing.assigned.has(fruit.id)
-      and @setup.sizes.class_of(fruit.grams) is some(class)
-      and @packing.has_room_for(class))
-}
-
-// Whether this choice may change a rider's drop: it's news of that fruit, or a takeover that finds
-// it past its gate.
-spec fn affects(choice: Choice, id: FruitId, rider: Rider) -> Bool {
-  match choice {
-    :weighed(weighing) => weighing.fruit.id == id
-    :landed(landed) => landed == id
-    :took_over(_, position) => rider.drop is some(drop) and drop.position <= position
-    :carton_ready(_) | :carton_idle(_, _) | :carton_expired(_) => false
-  }
-}
-
-// Whether this choice finishes the carton: it's the landing of its last fruit, once it's full or
-// out of time, or the end of its time with no fruit on the way, or an idle timer that was set after
-// all of its fruit had landed.
-spec fn Grader.is_finished_by(self, label: Label, choice: Choice) -> Bool {
-  class = @packing.cartons.get(label)?.class else return false
-  match choice {
-    :landed(last) => @riders.get(last)?.carton == label
-      and (@packing.cartons[label].fruit.size == class.count or @packing.cartons[label].is_expired)
-      and every id, rider in @riders { id == last or rider.carton != label }
-    :carton_idle(idle, landed) => idle == label
-      and @packing.cartons[label].fruit.size == landed
-      and every _, rider in @riders { rider.carton != label }
-    :carton_expired(expired) => expired == label
-      and every _, rider in @riders { rider.carton != label }
-    else => false
-  }
-}
-
 pub fn Grader.new(take setup: Setup) -> Grader { Grader { setup } }
 
+// Replays one choice. grader_terms.stet spells out each of these claims, in the same order.
 pub fn Grader.apply(edit self, choice: Choice) {
-  claim @applied == old @applied + 1 and identical(@setup, old @setup)
+  spec was = old self
+  claim @applied == was.applied + 1 and identical(@setup, was.setup)
 
-  // No choice, not even a takeover, gives a fruit a different carton.
-  claim every id, label in old @packing.assigned { @packing.assigned.get(id) == label }
+  // A fruit keeps its carton for good, and rides from when it's assigned until it lands.
+  claim @keeps_assignments(was)
+  claim @new_assignments_ride(was)
+  claim @riders_stay_until_landed(was, choice)
+  claim @landing_ends_the_ride(choice)
+  claim @landed_fruit_never_rides(was)
 
-  // A fruit stays on the belt until it's seen to land.
-  claim every id, _ in old @riders { @riders.has(id) or choice == :landed(id) }
+  // A rider's drop is set by its weighing, and kept until it lands or has passed its gate.
+  claim @weighing_sets_a_drop(was, choice)
+  claim @only_weighing_sets_a_drop(was, choice)
+  claim @keeps_other_drops(was, choice)
 
-  // One that has landed never rides again.
-  claim every id, _ in old @packing.assigned { (old @riders).has(id) or not @riders.has(id) }
+  // Just the fruit that fits no size is set to drop into the bin.
+  claim @misfits_are_rejected(was, choice)
+  claim @only_misfits_are_rejected(was, choice)
+  claim @rejects_keep_their_drops(was, choice)
 
-  // A drop is only ever set by a weighing of that fruit.
-  claim every id, rider in @riders {
-    if rider.drop is some(drop) {
-      (old @riders).get(id) == rider
-        or (drop.choice == old @applied and calls_for(choice, id, rider.carton.lane, drop.position))
-    }
-  }
+  // A carton takes weighed fruit from when it's reported until it's full or its timer runs out.
+  claim @knows_the_reported_cartons(was, choice)
+  claim @only_weighing_adds_fruit(was, choice)
+  claim @cartons_are_open_until_finished(was, choice)
+  claim @only_timers_cut_cartons_short(was, choice)
+  claim @time_up_is_final(was, choice)
 
-  // A weighing gives a new fruit a carton if there's room, and sets its drop. It also sets a new
-  // drop for a fruit that has come around.
-  claim if choice is :weighed(weighing) and (old self).can_place(weighing.fruit) {
-    @will_drop(weighing)
-  }
-
-  // Nothing else makes a fruit miss its drop.
-  claim every id, rider in old @riders { affects(choice, id, rider) or @riders.get(id) == rider }
-
-  // A fruit that has no carton and fits no size is set to drop into the bin each time that it's
-  // weighed, whatever the lanes hold, and takes none of them.
-  claim if choice is :weighed(weighing)
-      and is_reject(choice, @setup.sizes)
-      and not (old @packing.assigned).has(weighing.fruit.id) {
-    @rejects.get(weighing.fruit.id)?.position == weighing.position + distance_to_gate(@setup.bin())
-      and identical(@packing, old @packing)
-      and identical(@riders, old @riders)
-  }
-
-  // No other fruit is.
-  claim every id, drop in @rejects {
-    (old @rejects).get(id) == drop
-      or (drop.choice == old @applied
-        and is_reject(choice, @setup.sizes)
-        and calls_for(choice, id, @setup.bin(), drop.position))
-  }
-
-  // A reject keeps its drop, even through a takeover, until it's weighed again or the belt is past.
-  claim every id, drop in old @rejects {
-    @rejects.get(id) == drop
-      or (choice is :weighed(weighing)
-        and (weighing.fruit.id == id or weighing.position >= drop.position))
-  }
-
-  // A takeover leaves every carton as it was, and lets fruit that has passed its gate go around.
-  claim if choice is :took_over(_, position) {
-    identical(@packing, old @packing) and every _, rider in @riders {
-      if rider.drop is some(drop) { drop.position > position }
-    }
-  }
-
-  claim if choice is :landed(id) { not @riders.has(id) }
-
-  // Only a weighing adds a fruit to a carton, and the fruit then rides.
-  claim every label, carton in @packing.cartons {
-    every fruit in carton.fruit {
-      ((old @packing.cartons).get(label) is some(was) and was.fruit.has(fruit))
-        or (choice is :weighed(weighing) and weighing.fruit == fruit)
-    }
-  }
-
-  claim every id, _ in @packing.assigned { (old @packing.assigned).has(id) or @riders.has(id) }
-
-  // A carton is open from when it's first reported until it's finished, and never again.
-  claim every label: Label {
-    @packing.cartons.has(label)
-      == ((old @packing.cartons).has(label) or choice == :carton_ready(label))
-  }
-
-  claim every label: Label {
-    @packing.open.has(label)
-      == if (old @packing.cartons).has(label) {
-        (old @packing.open).has(label) and not (old self).is_finished_by(label, choice)
-      } else {
-        choice == :carton_ready(label)
-      }
-  }
-
-  // Only a timer's choice cuts a carton short, whatever other fruit needs its lane.
-  claim every label, carton in @packing.cartons {
-    if (old @packing).has_time_left(label) and not @packing.has_time_left(label) {
-      carton.fruit.size == carton.class?.count
-        or choice == :carton_expired(label)
-        or (choice is :carton_idle(idle, _) and idle == label)
-    }
-  }
-
-  // Once a started carton's time is up, it gets no more time and no more fruit.
-  claim every label, was in old @packing.cartons {
-    if not (old @packing).has_time_left(label)
-        or (choice == :carton_expired(label) and not was.fruit.is_empty()) {
-      not @packing.has_time_left(label) and @packing.cartons.get(label)?.fruit == was.fruit
-    }
-  }
+  // A takeover changes no carton, and lets fruit that has passed its gate go around.
+  claim @takeover_keeps_cartons(was, choice)
 
   match choice {
     :weighed(weighing) => @weigh(weighing)
