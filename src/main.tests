@@ -102,7 +102,7 @@ test "a shift that breaks a rule is still totaled, and exits with 4" with scenar
   })
 }
 
-// test/run.sh has the output that's lost in other ways, since a scene can't lose it.
+// test/lost_output.sh has the output that's lost in other ways, since a scene can't lose it.
 test "a reader that closes the pipe ends it quietly, with 141" with scenarios {
   with_tool(() => {
     tool = start_command("--fruit 3", has_piped_output: true)
